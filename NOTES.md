@@ -1,0 +1,21 @@
+# Notes
+
+## Open questions about the spec
+1. **Does a channel that only shares an edge with a forbidden range "touch" it?** We say yes, as
+   the safer reading. So forbidding 5250 to 5350 MHz also rules out a channel that ends at 5250.
+   To keep that channel, start the range at 5250.001.
+2. **What if a radio outside the requested change is already in a forbidden range?** It can't move,
+   and a plan can't list it there. So we treat it as a broken pin: a conflict, and no plan.
+3. **Which channels can a radio use?** The spec doesn't say, but a 2.4 GHz radio can't take a 5 GHz
+   channel, and channel numbers repeat between bands. So channels and radios may name a band, and a
+   radio only gets channels of its own band.
+
+## Rules that must always hold
+1. No radio in my plan touches a forbidden frequency, with any part of its channel.
+2. Radios that I pinned, or didn't ask to change, keep exactly their channel and width.
+3. If a pin breaks the rules, I'm told about the conflict and get no plan. If nothing conflicts, I
+   get a plan.
+4. Every radio gets one channel and width, from those that I supplied.
+5. The interference reported for a radio comes from what that radio hears, and from all of it. What
+   others hear of it is never averaged in or mirrored.
+6. If today's settings are allowed, the plan never scores worse than they do.
