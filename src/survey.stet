@@ -1,0 +1,112 @@
+// What the installer supplies: the channels, the local rules, the radios and what each one hears.
+import json { Json }
+import ./spectrum { Range }
+
+// A received power. The limits are far beyond any real reading, and catch a missing minus sign.
+pub type Dbm = F64 where -200.0 <= it <= 30.0, "must be from -200 to 30 dBm"
+
+// A channel's nominal width in MHz, which decides how much data it carries.
+pub type Width = Int where it >= 1
+
+pub type Name = Text where not it.is_empty(), "can't be blank"
+
+// What's entered into an access point.
+pub data Setting { channel: Int, width: Width }
+
+// The frequencies that a radio of this band occupies when it has this channel and width.
+pub data Channel { band: Text = "", number: Int, width: Width, range: Range }
+  where range.low < range.high, "a channel's range can't be empty"
+
+pub data Radio {
+  name: Name,
+  band: Text = "",
+  current: Setting? = none,  // A new radio has no setting yet.
+  pinned: Bool = false,
+  hears: Map<Text, Dbm> = Map(),  // How strongly this radio receives each of the others.
+}
+
+pub data Survey {
+  channels: List<Channel>,
+  forbidden: List<Range>,  // This has no default, so that the rules can't be left out by accident.
+  radios: List<Radio>,
+  replan: Set<Text>? = none,  // The radios to change. None means all of them.
+}
+
+pub Setting is Json
+pub Channel is Json { number as "channel" }
+
+// A null in place of an empty `replan` must not be taken as a request to change every radio.
+pub Survey is Json { null_is_none = false }
+
+// A mistake that leaves the survey without one clear meaning.
+pub type Mistake =
+  | repeated_channel(Channel)
+  | repeated_radio(Text)
+  | hears_itself(Text)
+  | hears_unknown(listener: Text, source: Text)
+  | replans_unknown(Text)
+
+pub Mistake is Shown {
+  fn text(self) -> Text {
+    match self {
+      :repeated_channel(channel) => "{channel.setting()}{in_band(channel.band)} is listed twice"
+      :repeated_radio(name) => "two radios are named {name}"
+      :hears_itself(name) => "{name} hears itself"
+      :hears_unknown(listener, source) => "{listener} hears {source}, which isn't among the radios"
+      :replans_unknown(name) => "replan names {name}, which isn't among the radios"
+    }
+  }
+}
+
+pub Setting is Shown {
+  fn text(self) -> Text { "channel {@channel} at {@width} MHz" }
+}
+
+// The words that name a band in a message, if it has a name.
+pub fn in_band(band: Str) -> Text {
+  if band.is_empty() { "" } else { " in band {band}" }
+}
+
+pub fn Channel.setting(self) -> Setting { Setting { channel: @number, width: @width } }
+
+// Reads a survey file. Unknown fields are refused, since a misspelled "pinned" would free a radio.
+pub fn Survey.from_json(text: [u8]) -> Survey { json.decode_strict<Survey>(text) }
+
+// Fails with the survey's first mistake, if it has any.
+pub fn Survey.validate(self) {
+  check_channels(@channels)
+  names = distinct_names(@radios)
+  for radio in @radios {
+    for source, _ in radio.hears {
+      if source == radio.name { fail Mistake.hears_itself(source) }
+      if not names.has(source) {
+        fail Mistake.hears_unknown(listener: radio.name, source: source)
+      }
+    }
+  }
+
+  requested = @replan else return
+  for name in requested {
+    if not names.has(name) { fail Mistake.replans_unknown(name) }
+  }
+}
+
+// A setting with two ranges could be allowed by one of them and forbidden by the other.
+fn check_channels(channels: [Channel]) {
+  var seen = Set<(Text, Setting)>()
+  for channel in channels {
+    key = (channel.band, channel.setting())
+    if seen.has(key) { fail Mistake.repeated_channel(channel) }
+    seen.add(key)
+  }
+}
+
+fn distinct_names(radios: [Radio]) -> Set<Text> {
+  var names = Set<Text>()
+  for radio in radios {
+    if names.has(radio.name) { fail Mistake.repeated_radio(radio.name) }
+    names.add(radio.name)
+  }
+
+  names
+}
