@@ -9,6 +9,12 @@ pub data Range { low: Mhz, high: Mhz } where low <= high, "low is above high"
 
 pub Range is Json
 
+pub Range is Shown {
+  fn text(self) -> Text {
+    "{@low.text().without_trailing_zeros()} to {@high.text().without_trailing_zeros()} MHz"
+  }
+}
+
 pub spec fn Range.contains(self, frequency: Mhz) -> Bool { @low <= frequency <= @high }
 
 // Whether any frequency is in both ranges. A shared edge is enough.

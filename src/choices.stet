@@ -1,0 +1,122 @@
+// The hard rules: which channels each radio may be given, and why one may be given none.
+import ./spectrum { Mhz, Range }
+import ./survey { Channel, Radio, Setting, Survey, in_band }
+
+pub table Role  | label: Str {
+  pinned        | "pinned"
+  not_requested | "outside the change"
+  free          | "being replanned"
+}
+
+// A radio that can't be given any channel without breaking a rule.
+pub data Conflict { radio: Text, band: Text, role: Role, cause: Cause }
+
+pub type Cause =
+  | no_setting
+  | unlisted_setting(Setting)
+  | forbidden(channel: Channel, by: Range)
+  | no_clear_channel
+
+// Every conflict in a survey, in the order of its radios.
+pub data Conflicts { all: List<Conflict> }
+
+pub Conflict is Shown {
+  fn text(self) -> Text {
+    reason = match @cause {
+      :no_setting => "it has no current setting to keep"
+      :unlisted_setting(setting) => "{setting} isn't among the channels{in_band(@band)}"
+      :forbidden(channel, by) =>
+        "{channel.setting()} ({channel.range}) touches the forbidden range {by}"
+      :no_clear_channel => "no channel{in_band(@band)} is clear of the forbidden ranges"
+    }
+
+    "{@radio} is {@role.label}, but {reason}"
+  }
+}
+
+// The rules in the spec's words. The code below never calls these.
+pub spec fn must_stay(survey: Survey, radio: Radio) -> Bool {
+  radio.pinned or (survey.replan is some(names) and not names.has(radio.name))
+}
+
+pub spec fn is_clear(survey: Survey, range: Range) -> Bool {
+  every banned in survey.forbidden { range.high < banned.low or banned.high < range.low }
+}
+
+pub spec fn is_current(radio: Radio, channel: Channel) -> Bool {
+  radio.current is some(now) and now.channel == channel.number and now.width == channel.width
+}
+
+pub spec fn may_use(survey: Survey, radio: Radio, channel: Channel) -> Bool {
+  channel.band == radio.band
+    and is_clear(survey, channel.range)
+    and (is_current(radio, channel) or not must_stay(survey, radio))
+}
+
+pub spec fn is_stuck(survey: Survey, radio: Radio) -> Bool {
+  every channel in survey.channels { not may_use(survey, radio, channel) }
+}
+
+// A pin wins over a request to replan the same radio.
+pub fn role_of(survey: Survey, radio: Radio) -> Role {
+  claim (result != :free) == must_stay(survey, radio)
+
+  if radio.pinned { return :pinned }
+  if survey.replan is some(names) and not names.has(radio.name) { :not_requested } else { :free }
+}
+
+// Returns the channels that each radio may be given. A radio that has to stay gets only its own.
+pub fn for_each_radio(survey: Survey) -> List<List<Channel>> {
+  claim fails == any radio in survey.radios { is_stuck(survey, radio) }
+  claim if succeeds { result.size == survey.radios.size }
+  claim if succeeds {
+    every at, radio in survey.radios {
+      every channel in result[at] {
+        survey.channels.has(channel) and may_use(survey, radio, channel)
+      }
+    }
+  }
+
+  all = survey.radios.map(radio => allowed_channels(survey, radio))
+  var conflicts = List<Conflict>()
+  for at, radio in survey.radios {
+    if all[at].is_empty() { conflicts.push(explain(survey, radio)) }
+  }
+
+  if not conflicts.is_empty() { fail Conflicts { all: conflicts } }
+  all
+}
+
+fn allowed_channels(survey: Survey, radio: Radio) -> List<Channel> {
+  claim every channel in result {
+    survey.channels.has(channel) and may_use(survey, radio, channel)
+  }
+
+  claim every channel in survey.channels {
+    if may_use(survey, radio, channel) { result.has(channel) }
+  }
+
+  is_free = role_of(survey, radio) == :free
+  survey.channels.filter(channel => {
+    channel.band == radio.band
+      and (is_free or radio.current == channel.setting())
+      and not survey.forbidden.any(banned => banned.touches(channel.range))
+  })
+}
+
+// Says why a radio has no allowed channel.
+fn explain(survey: Survey, radio: Radio) -> Conflict {
+  role = role_of(survey, radio)
+  cause: Cause = if role == :free { :no_clear_channel } else { why_it_cannot_stay(survey, radio) }
+  Conflict { radio: radio.name, band: radio.band, role, cause }
+}
+
+fn why_it_cannot_stay(survey: Survey, radio: Radio) -> Cause {
+  setting = radio.current else return :no_setting
+  channel = survey.channels.first_where(
+    each => each.band == radio.band and each.setting() == setting
+  ) else return :unlisted_setting(setting)
+  banned = survey.forbidden.first_where(range => range.touches(channel.range))
+    else panic("a listed setting is only refused for touching a forbidden range")
+  :forbidden(channel: channel, by: banned)
+}

@@ -1,0 +1,55 @@
+import ./samples { channel, pinned, radio, radio_on, range, survey_of }
+
+fn numbers(survey: Survey) -> List<List<Int>> {
+  for_each_radio(survey).map(channels => channels.map(each => each.number))
+}
+
+fn conflicts(survey: Survey) -> List<Text> {
+  _ = for_each_radio(survey) catch e { return e.all.map(conflict => "{conflict}") }
+  []
+}
+
+test "a wide channel is ruled out by a ban on any part of it" {
+  expect numbers(survey_of([radio("a")], [range(5215, 5216)])) == [[36, 40, 48, 38]]
+  expect numbers(survey_of([radio("a")], [range(5175, 5175)])) == [[40, 44, 48, 46]]
+  expect numbers(survey_of([radio("a")], [range(5250, 5350)])) == [[36, 40, 44, 38]]
+}
+
+test "a radio that's pinned or outside the change has only its own setting" {
+  radios = [pinned("a", 38, 40), radio_on("b", 44, 20), radio_on("c", 44, 20)]
+  survey = Survey { ..survey_of(radios), replan: Set.of(["a", "c"]) }
+  expect numbers(survey) == [[38], [44], [36, 40, 44, 48, 38, 46, 42]]
+  expect numbers(Survey { ..survey, replan: Set<Text>() }) == [[38], [44], [44]]
+}
+
+test "a radio only has the channels of its band" {
+  var survey = survey_of([Radio { name: "a", band: "6" }, pinned("b", 36, 20)])
+  survey.channels.push(Channel { ..channel(36, 20), band: "6", range: range(6120, 6140) })
+  expect for_each_radio(survey) == [[survey.channels[7]], [survey.channels[0]]]
+}
+
+test "a radio that's being replanned may start from any setting" {
+  survey = survey_of([radio_on("a", 36, 20), radio_on("b", 99, 20)], [range(5170, 5215)])
+  expect numbers(survey) == [[48], [48]]
+}
+
+test "every conflict is reported, with its cause" {
+  radios = [
+    pinned("a", 42, 80),
+    pinned("fine", 36, 20),
+    radio_on("b", 48, 20),
+    pinned("c", 36, 40),
+    radio("d"),
+    Radio { name: "e", band: "6" },
+  ]
+
+  survey = Survey { ..survey_of(radios, [range(1, 2), range(5240, 5300)]), replan: Set.of(["e"]) }
+  banned = "touches the forbidden range 5240 to 5300 MHz"
+  expect conflicts(survey) == [
+    "a is pinned, but channel 42 at 80 MHz (5170 to 5250 MHz) {banned}",
+    "b is outside the change, but channel 48 at 20 MHz (5230 to 5250 MHz) {banned}",
+    "c is pinned, but channel 36 at 40 MHz isn't among the channels",
+    "d is outside the change, but it has no current setting to keep",
+    "e is being replanned, but no channel in band 6 is clear of the forbidden ranges",
+  ]
+}

@@ -1,0 +1,32 @@
+// Small surveys that the tests share.
+import ./spectrum { Mhz, Range }
+import ./survey { Channel, Dbm, Radio, Setting, Survey }
+
+pub fn range(low: Int, high: Int) -> Range {
+  Range { low: Mhz.units(low * 1000), high: Mhz.units(high * 1000) }
+}
+
+// The Wi-Fi channel that's centered on this number in the 5 GHz band.
+pub fn channel(number: Int, width: Int) -> Channel {
+  center = 5000 + 5 * number
+  Channel { number, width, range: range(center - width / 2, center + width / 2) }
+}
+
+// A survey of 5170 to 5250 MHz, as four 20 MHz channels, two of 40 and one of 80.
+pub fn survey_of(radios: [Radio], forbidden: [Range] = []) -> Survey {
+  settings = [(36, 20), (40, 20), (44, 20), (48, 20), (38, 40), (46, 40), (42, 80)]
+  channels = settings.map(((number, width)) => channel(number, width))
+  Survey { channels, forbidden: copy forbidden, radios: copy radios }
+}
+
+pub fn radio(name: Str, hears: [(Text, Dbm)] = []) -> Radio {
+  Radio { name, hears: Map.of_pairs(hears) }
+}
+
+pub fn radio_on(name: Str, number: Int, width: Int, hears: [(Text, Dbm)] = []) -> Radio {
+  Radio { ..radio(name, hears), current: Setting { channel: number, width } }
+}
+
+pub fn pinned(name: Str, number: Int, width: Int, hears: [(Text, Dbm)] = []) -> Radio {
+  Radio { ..radio_on(name, number, width, hears), pinned: true }
+}
