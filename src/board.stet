@@ -1,0 +1,140 @@
+// A plan in the making, with its score. Trying a change only visits that radio's neighbors.
+//
+// The score weighs width against interference. Each radio's speed is estimated by Shannon's
+// formula, and the score is the sum of the speeds' logarithms. So halving one radio's speed costs
+// as much as doubling another's gains, and it never pays to drown a radio for a small gain.
+import ./interference { milliwatts, share }
+import ./spectrum { Range }
+import ./survey { Channel, Dbm, Radio, Width }
+
+// Scores and powers are whole numbers, so that a million moves and their reversals leave no error.
+pub const points_per_unit = 1e9
+const attowatts_per_mw = 1e15
+
+const noise_per_mhz = milliwatts(-95.0) * attowatts_per_mw / 20.0  // -95 dBm in 20 MHz is typical.
+
+// Retuning a radio drops its clients for a moment, so it has to gain about 1% of one radio's speed.
+const change_cost = 10_000_000
+
+data Choice { range: Range, width: Width, cost: Int }
+data Link { radio: Size, attowatts: F64 }
+
+data Node {
+  choices: List<Choice>,
+  sources: List<Link> = [],    // The radios that this one hears.
+  listeners: List<Link> = [],  // The radios that hear this one.
+}
+
+data State { pick: Size, choice: Choice, interference: i128 = 0, points: Int = 0 }
+
+pub type Board {
+  client_attowatts: F64,
+  nodes: List<Node>,
+  states: List<State>,
+  pub readonly score: Int = 0,
+}
+
+// Starts each radio on its current setting if that's among its choices, or else on the first.
+pub fn Board.new(radios: [Radio], choices: [List<Channel>], client_dbm: Dbm) -> Board {
+  var nodes = List<Node>(), states = List<State>()
+  for at, radio in radios {
+    node = Node { choices: choices[at].map(channel => choice_for(radio, channel)) }
+    pick = choices[at].find_where(channel => radio.current == channel.setting()) else 0
+    states.push(State { pick, choice: node.choices[pick] })
+    nodes.push(node)
+  }
+
+  link(edit nodes, radios)
+  var board = Board { client_attowatts: attowatts(client_dbm), nodes, states }
+  for at in 0..radios.size { board.put(at, board.state_on(at, board.states[at].pick)) }
+  board
+}
+
+fn choice_for(radio: Radio, channel: Channel) -> Choice {
+  is_change = radio.current is some(setting) and setting != channel.setting()
+  Choice {
+    range: channel.range,
+    width: channel.width,
+    cost: if is_change { change_cost } else { 0 },
+  }
+}
+
+fn link(edit nodes: [Node], radios: [Radio]) {
+  var positions = Map<Text, Size>()
+  for at, radio in radios { positions[radio.name] = at }
+
+  for listener, radio in radios {
+    for name, dbm in radio.hears {
+      source = positions.get(name) else panic("a valid survey only names its own radios")
+      nodes[listener].sources.push(Link { radio: source, attowatts: attowatts(dbm) })
+      nodes[source].listeners.push(Link { radio: listener, attowatts: attowatts(dbm) })
+    }
+  }
+}
+
+fn attowatts(dbm: Dbm) -> F64 { milliwatts(dbm) * attowatts_per_mw }
+
+fn Link.received(self, source: Range, listener: Range) -> Int {
+  if source.overlap_khz(listener) == 0 { return 0 }
+  (@attowatts * share(source, listener)).to_int() else panic("30 dBm is 1e18 attowatts, which fits")
+}
+
+pub fn Board.radio_count(self) -> Size { @nodes.size }
+pub fn Board.choice_count(self, radio: Size) -> Size { @nodes[radio].choices.size }
+pub fn Board.pick(self, radio: Size) -> Size { @states[radio].pick }
+pub fn Board.picks(self) -> List<Size> { @states.map(state => state.pick) }
+
+// How much the score would rise if the radio took this choice.
+pub fn Board.gain(self, radio: Size, pick: Size) -> Int {
+  (before, after) = (@states[radio], @state_on(radio, pick))
+  var gain = after.points - before.points
+  for link in @nodes[radio].listeners {
+    listener = @listener_after(link, before.choice.range, after.choice.range) else continue
+    gain += listener.points - @states[link.radio].points
+  }
+
+  gain
+}
+
+pub fn Board.move(edit self, radio: Size, pick: Size) {
+  (before, after) = (@states[radio], @state_on(radio, pick))
+  @put(radio, after)
+  for at in 0..@nodes[radio].listeners.size {
+    link = @nodes[radio].listeners[at]
+    listener = @listener_after(link, before.choice.range, after.choice.range) else continue
+    @put(link.radio, listener)
+  }
+}
+
+fn Board.put(edit self, radio: Size, state: State) {
+  @score += state.points - @states[radio].points
+  @states[radio] = state
+}
+
+// The state that a radio would have on this choice, with the others where they are.
+fn Board.state_on(self, radio: Size, pick: Size) -> State {
+  choice = @nodes[radio].choices[pick]
+  var interference: i128 = 0
+  for link in @nodes[radio].sources {
+    interference += link.received(@states[link.radio].choice.range, choice.range)
+  }
+
+  State { pick, choice, interference, points: @points(choice, interference) }
+}
+
+// A listener's state after its source moves between two ranges, or none if it wouldn't notice.
+fn Board.listener_after(self, link: Link, from: Range, to: Range) -> State? {
+  state = @states[link.radio]
+  change = link.received(to, state.choice.range) - link.received(from, state.choice.range)
+  if change == 0 { return none }
+
+  interference = state.interference + change
+  State { ..state, interference, points: @points(state.choice, interference) }
+}
+
+fn Board.points(self, choice: Choice, interference: i128) -> Int {
+  width = F64(choice.width)
+  speed = width * (@client_attowatts / (noise_per_mhz * width + F64(interference))).log1p()
+  points = (speed.ln() * points_per_unit).to_int() else panic("a speed is positive and finite")
+  points - choice.cost
+}

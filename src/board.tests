@@ -1,0 +1,38 @@
+import random
+import ./model
+import ./samples { radio, survey_of }
+import ./survey { Survey }
+
+fn open_board(survey: Survey, client_dbm: Dbm) -> Board {
+  Board(survey.radios, survey.radios.map(_ => survey.channels), client_dbm)
+}
+
+test "after any moves, the score is the model's, and each gain was foretold" (
+  seed: Int,
+  client_dbm: Dbm,
+) {
+  var rng = random.new(seed)
+  survey = model.open_survey(edit rng, 6, 5)
+  var board = open_board(survey, client_dbm)
+  for _ in 0..20 {
+    expected = model.score(survey, board.picks().map(pick => survey.channels[pick]), client_dbm)
+    expect (F64(board.score) / points_per_unit - expected).abs() < model.tolerance(survey)
+
+    (moved, pick) = (rng.below(6), rng.below(5))
+    foretold = board.score + board.gain(moved, pick)
+    board.move(moved, pick)
+    expect board.score == foretold and board.pick(moved) == pick
+  }
+}
+
+test "a faint source still counts after twenty of the loudest have come and gone" {
+  var radios = List.filled_by(20, at => radio("loud{at}"))
+  hears: List<(Text, Dbm)> = radios.map(loud => (loud.name, 30.0))
+  radios.append([radio("faint"), radio("listener", hears + [("faint", -100.0)])])
+
+  var board = open_board(survey_of(radios), -60.0)
+  for at in 0..20 { board.move(at, 1) }
+
+  quiet = open_board(survey_of(radios[..21] + [radio("listener", [("faint", -100.0)])]), -60.0)
+  expect board.score == quiet.score and board.gain(20, 1) > 0
+}

@@ -1,0 +1,78 @@
+// A slow, plain version of the README's rules and score, which calls none of the planner's code,
+// and random surveys to compare the two on.
+import random
+import ./samples { range }
+import ./survey { Channel, Radio, Setting, Survey }
+
+fn mhz(channel: Channel) -> (F64, F64) {
+  (F64(channel.range.low.units) / 1000.0, F64(channel.range.high.units) / 1000.0)
+}
+
+fn mw(dbm: F64) -> F64 { F64(10).pow(dbm / 10.0) }
+
+fn is_on(radio: Radio, channel: Channel) -> Bool {
+  radio.current == Setting { channel: channel.number, width: channel.width }
+}
+
+pub fn allowed(survey: Survey, radio: Radio) -> List<Channel> {
+  is_requested = survey.replan.map(names => names.has(radio.name)) else true
+  survey.channels.filter(channel => {
+    is_banned = survey.forbidden.any(ban => {
+      max(ban.low, channel.range.low) <= min(ban.high, channel.range.high)
+    })
+
+    may_move = is_requested and not radio.pinned
+    channel.band == radio.band and not is_banned and (may_move or is_on(radio, channel))
+  })
+}
+
+pub fn interference_mw(survey: Survey, plan: [Channel], listener: Size) -> F64 {
+  (own_low, own_high) = mhz(plan[listener])
+  var total = 0.0
+  for at, source in survey.radios {
+    dbm = survey.radios[listener].hears.get(source.name) else continue
+    (low, high) = mhz(plan[at])
+    total += mw(dbm) * max(0.0, min(high, own_high) - max(low, own_low)) / (high - low)
+  }
+
+  total
+}
+
+pub fn score(survey: Survey, plan: [Channel], client_dbm: F64 = -60.0) -> F64 {
+  var total = 0.0
+  for at, radio in survey.radios {
+    width = F64(plan[at].width)
+    unwanted = mw(-95.0) * width / 20.0 + interference_mw(survey, plan, at)
+    total += (width * (mw(client_dbm) / unwanted).log1p()).ln()
+    if radio.current is not none and not is_on(radio, plan[at]) { total -= 0.01 }
+  }
+
+  total
+}
+
+// The planner rounds each power to an attowatt, which is 3.2 millionths of the noise in 20 MHz,
+// so its scores can differ from the model's by about this much for each reading.
+pub fn tolerance(survey: Survey) -> F64 {
+  4e-6 * F64(1 + survey.radios.sum(radio => radio.hears.size))
+}
+
+// Channels overlap in part or share edges, hearing is lopsided, and nothing is forbidden or pinned.
+pub fn open_survey(edit rng: random.Rng, radio_count: Size, channel_count: Size) -> Survey {
+  var channels = List<Channel>(), radios = List<Radio>()
+  for number in 0..channel_count {
+    (low, width) = (5000 + 10 * rng.below(10), 20 << rng.below(3))
+    channels.push(Channel { number, width, range: range(low, low + width) })
+  }
+
+  for at in 0..radio_count {
+    var radio = Radio { name: "ap{at}" }
+    if rng.chance(0.9) { radio.current = channels[rng.below(channel_count)].setting() }
+    for other in 0..radio_count {
+      if other != at and rng.chance(0.6) { radio.hears["ap{other}"] = -100.0 + 60.0 * rng.float() }
+    }
+
+    radios.push(radio)
+  }
+
+  Survey { channels, forbidden: [], radios }
+}
