@@ -76,3 +76,22 @@ pub fn open_survey(edit rng: random.Rng, radio_count: Size, channel_count: Size)
 
   Survey { channels, forbidden: [], radios }
 }
+
+// The same, with some bans, pins, a second band and a partial change. Many of these conflict.
+pub fn ruled_survey(edit rng: random.Rng, radio_count: Size, channel_count: Size) -> Survey {
+  var survey = open_survey(edit rng, radio_count, channel_count), requested = Set<Text>()
+  for _ in 0..rng.below(3) {
+    low = 4980 + 5 * rng.below(44)
+    survey.forbidden.push(range(low, low + 5 * rng.below(3)))
+  }
+
+  survey.channels.push(Channel { ..survey.channels[0], band: "other", range: range(5100, 5120) })
+  for edit radio in survey.radios {
+    radio.pinned = rng.chance(0.2)
+    if rng.chance(0.1) { radio.band = "other" }
+    if rng.chance(0.7) { requested.add(radio.name) }
+  }
+
+  if rng.chance(0.5) { survey.replan = requested }
+  survey
+}

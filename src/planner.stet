@@ -1,0 +1,83 @@
+// The library's entry point: `plan` takes a survey, and returns a channel and width for each radio.
+import ./board { Board }
+import ./choices { is_clear, is_current, is_stuck, must_stay }
+import ./interference { Interferer }
+import ./search
+import ./spectrum { Range }
+import ./survey { Channel, Dbm, Radio, Survey }
+
+pub data Tuning {
+  // How strongly a radio hears its own clients. Strong clients can bear more interference, so a
+  // higher value favors wide channels, and a lower one favors quiet ones.
+  client_dbm: Dbm = -60.0,
+}
+
+pub data Assignment {
+  radio: Text,
+  channel: Channel,
+  is_changed: Bool,        // This is true for a radio that had no setting, too.
+  interference_dbm: F64?,  // This is none if nothing that the radio hears overlaps its channel.
+  interferers: List<Interferer>,
+}
+
+pub data Plan {
+  assignments: List<Assignment>,  // These are in the order of the survey's radios.
+}
+
+// Fails with a `survey.Mistake` if the survey has no clear meaning, or with `choices.Conflicts` if
+// no plan could keep the rules. The same survey and tuning always give the same plan.
+pub fn plan(survey: Survey, tuning: Tuning = Tuning {}) -> Plan {
+  claim if succeeds { result.assignments.size == survey.radios.size }
+  claim if succeeds {
+    every at, radio in survey.radios {
+      given = result.assignments[at]
+      given.radio == radio.name
+        and survey.channels.has(given.channel)
+        and given.channel.band == radio.band
+        and is_clear(survey, given.channel.range)
+        and (is_current(radio, given.channel) or not must_stay(survey, radio))
+    }
+  }
+
+  // There's no plan if some radio has no allowed channel, and there's no conflict otherwise.
+  claim if succeeds {
+    every radio in survey.radios { not is_stuck(survey, radio) }
+  }
+
+  claim if fails choices.Conflicts(_) {
+    any radio in survey.radios { is_stuck(survey, radio) }
+  }
+
+  survey.validate()
+  allowed = choices.for_each_radio(survey)
+
+  var board = Board(survey.radios, allowed, tuning.client_dbm)
+  search.climb(edit board)
+
+  picks = board.picks()
+  channels = List.filled_by(survey.radios.size, at => allowed[at][picks[at]])
+  Plan { assignments: assign(survey.radios, channels) }
+}
+
+fn assign(radios: [Radio], channels: [Channel]) -> List<Assignment> {
+  claim result.size == radios.size
+  claim every at, radio in radios {
+    result[at].radio == radio.name and result[at].channel == channels[at]
+  }
+
+  var placed = Map<Text, Range>()
+  for at, radio in radios { placed[radio.name] = channels[at].range }
+
+  List.filled_by(radios.size, at => assignment(radios[at], channels[at], placed))
+}
+
+fn assignment(radio: Radio, channel: Channel, placed: Map<Text, Range>) -> Assignment {
+  interferers = interference.interferers(radio.hears, channel.range, placed)
+  Assignment {
+    radio: radio.name,
+    channel,
+    is_changed: radio.current != channel.setting(),
+    interference_dbm: interference.total_dbm(interferers),
+    interferers,
+  }
+}

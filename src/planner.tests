@@ -1,0 +1,73 @@
+import random
+import ./model
+import ./samples { pinned, radio, radio_on, range, survey_of }
+
+fn Plan.channels(self) -> List<Channel> { @assignments.map(each => each.channel) }
+
+fn numbers(survey: Survey, tuning: Tuning = Tuning {}) -> List<Int> {
+  plan(survey, tuning).channels().map(channel => channel.number)
+}
+
+test "a radio on its own gets the widest channel that's clear" {
+  expect numbers(survey_of([radio("a")])) == [42]
+  expect numbers(survey_of([radio("a")], [range(5170, 5171)])) == [46]
+  expect numbers(survey_of([])).is_empty()
+}
+
+test "only the radio that hears the other suffers from it" {
+  radios = [pinned("loud", 36, 20, [("meek", -92.0)]), pinned("meek", 36, 20, [("loud", -40.0)])]
+  [loud, meek, deaf] = plan(survey_of(radios + [pinned("deaf", 36, 20)])).assignments
+    else panic("there are three radios")
+
+  expect loud.interference_dbm.map(dbm => dbm.to_fixed(3)) == "-92.000"
+  expect meek.interference_dbm.map(dbm => dbm.to_fixed(3)) == "-40.000"
+  expect deaf.interference_dbm is none
+}
+
+test "a radio avoids one that it would drown, even if it can't hear that one" {
+  expect numbers(survey_of([radio("loud"), pinned("meek", 36, 20, [("loud", -40.0)])])) == [46, 36]
+}
+
+test "a radio shares with a faint neighbor, unless its clients are faint too" {
+  survey = survey_of([radio("a", [("b", -78.0)]), pinned("b", 36, 20)])
+  expect numbers(survey) == [42, 36]
+  expect numbers(survey, Tuning { client_dbm: -80.0 }) == [46, 36]
+}
+
+test "a radio isn't retuned for nothing" {
+  survey = survey_of([radio_on("a", 48, 20)], [range(5175, 5175), range(5215, 5215)])
+  expect numbers(survey) == [48] and not plan(survey).assignments[0].is_changed
+}
+
+test "there's no plan for a broken pin or a mistaken survey" {
+  expect plan(survey_of([pinned("a", 42, 80)], [range(5249, 5300)])) fails choices.Conflicts { .. }
+  expect plan(survey_of([radio("a", [("b", -50.0)])])) fails :hears_unknown(_, _)
+}
+
+test "a plan keeps the model's rules, and reports the model's interference" (seed: Int) {
+  var rng = random.new(seed)
+  survey = model.ruled_survey(edit rng, 1 + rng.below(6), 1 + rng.below(5))
+  stuck = survey.radios.filter(each => model.allowed(survey, each).is_empty())
+  found = plan(survey) catch choices.Conflicts(conflicts) {
+    expect conflicts.all.map(each => each.radio) == stuck.map(each => each.name)
+    return
+  }
+
+  expect stuck.is_empty() and found.assignments.size == survey.radios.size
+  for at, given in found.assignments {
+    expect model.allowed(survey, survey.radios[at]).has(given.channel)
+    expected = model.interference_mw(survey, found.channels(), at)
+    reported = given.interference_dbm.map(dbm => F64(10).pow(dbm / 10.0)) else 0.0
+    expect (reported - expected).abs() <= 1e-9 * expected
+  }
+}
+
+test "a plan never scores worse than today's settings" (seed: Int) {
+  var rng = random.new(seed)
+  var survey = model.open_survey(edit rng, 12, 6)
+  today = plan(survey).channels()  // A good start is the hardest to match.
+  for at, channel in today { survey.radios[at].current = channel.setting() }
+
+  expect model.score(survey, plan(survey).channels())
+    >= model.score(survey, today) - model.tolerance(survey)
+}
