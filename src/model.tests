@@ -95,3 +95,11 @@ pub fn ruled_survey(edit rng: random.Rng, radio_count: Size, channel_count: Size
   if rng.chance(0.5) { survey.replan = requested }
   survey
 }
+
+// The highest score of all the plans that begin with `chosen`.
+pub fn best_score(survey: Survey, chosen: [Channel] = []) -> F64 {
+  radio = survey.radios.get(chosen.size) else return score(survey, chosen)
+  var best = -F64.infinity()
+  for channel in allowed(survey, radio) { best = max(best, best_score(survey, chosen + [channel])) }
+  best
+}

@@ -22,6 +22,7 @@ pub data Assignment {
 
 pub data Plan {
   assignments: List<Assignment>,  // These are in the order of the survey's radios.
+  is_best: Bool,  // Whether every possible plan was tried, so that none scores higher.
 }
 
 // Fails with a `survey.Mistake` if the survey has no clear meaning, or with `choices.Conflicts` if
@@ -51,12 +52,9 @@ pub fn plan(survey: Survey, tuning: Tuning = Tuning {}) -> Plan {
   survey.validate()
   allowed = choices.for_each_radio(survey)
 
-  var board = Board(survey.radios, allowed, tuning.client_dbm)
-  search.climb(edit board)
-
-  picks = board.picks()
-  channels = List.filled_by(survey.radios.size, at => allowed[at][picks[at]])
-  Plan { assignments: assign(survey.radios, channels) }
+  found = search.find(Board(survey.radios, allowed, tuning.client_dbm))
+  channels = List.filled_by(survey.radios.size, at => allowed[at][found.picks[at]])
+  Plan { assignments: assign(survey.radios, channels), is_best: found.is_best }
 }
 
 fn assign(radios: [Radio], channels: [Channel]) -> List<Assignment> {

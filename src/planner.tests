@@ -71,3 +71,21 @@ test "a plan never scores worse than today's settings" (seed: Int) {
   expect model.score(survey, plan(survey).channels())
     >= model.score(survey, today) - model.tolerance(survey)
 }
+
+test "two loud neighbors split the band" {
+  radios = [radio_on("a", 36, 20, [("b", -50.0)]), radio_on("b", 40, 20, [("a", -50.0)])]
+  expect numbers(survey_of(radios)).sorted() == [38, 46]
+}
+
+test "a small change gets the best plan that there is" (seed: Int) {
+  var rng = random.new(seed)
+  survey = model.ruled_survey(edit rng, 1 + rng.below(5), 1 + rng.below(4))
+  best = model.best_score(survey)
+  found = plan(survey) catch choices.Conflicts(_) {
+    expect best == -F64.infinity()
+    return
+  }
+
+  expect found.is_best
+  expect (model.score(survey, found.channels()) - best).abs() < model.tolerance(survey)
+}
