@@ -10,6 +10,10 @@ pub data Tuning {
   // How strongly a radio hears its own clients. Strong clients can bear more interference, so a
   // higher value favors wide channels, and a lower one favors quiet ones.
   client_dbm: Dbm = -60.0,
+
+  // How many random moves to try for each radio, when there are too many plans to try them all.
+  effort: u32 = 2000,
+  seed: Int = 0,
 }
 
 pub data Assignment {
@@ -52,7 +56,8 @@ pub fn plan(survey: Survey, tuning: Tuning = Tuning {}) -> Plan {
   survey.validate()
   allowed = choices.for_each_radio(survey)
 
-  found = search.find(Board(survey.radios, allowed, tuning.client_dbm))
+  board = Board(survey.radios, allowed, tuning.client_dbm)
+  found = search.find(board, tuning.effort, tuning.seed)
   channels = List.filled_by(survey.radios.size, at => allowed[at][found.picks[at]])
   Plan { assignments: assign(survey.radios, channels), is_best: found.is_best }
 }

@@ -65,10 +65,12 @@ test "a plan keeps the model's rules, and reports the model's interference" (see
 test "a plan never scores worse than today's settings" (seed: Int) {
   var rng = random.new(seed)
   var survey = model.open_survey(edit rng, 12, 6)
-  today = plan(survey).channels()  // A good start is the hardest to match.
+
+  // A good start and a hasty search are the likeliest to end up worse.
+  today = plan(survey, Tuning { effort: 20 }).channels()
   for at, channel in today { survey.radios[at].current = channel.setting() }
 
-  expect model.score(survey, plan(survey).channels())
+  expect model.score(survey, plan(survey, Tuning { effort: 1, seed }).channels())
     >= model.score(survey, today) - model.tolerance(survey)
 }
 
@@ -88,4 +90,18 @@ test "a small change gets the best plan that there is" (seed: Int) {
 
   expect found.is_best
   expect (model.score(survey, found.channels()) - best).abs() < model.tolerance(survey)
+}
+
+test "a change that's too large to try in full keeps its pins and bans, and repeats" {
+  var rng = random.new(each(0..5))
+  var survey = model.open_survey(edit rng, 20, 8)
+  survey.channels.push(Channel { number: 99, width: 160, range: range(6000, 6160) })
+  survey.forbidden.push(range(6160, 6200))
+  for edit each in survey.radios[..5] { each.pinned = each.current is not none }
+
+  found = plan(survey, Tuning { effort: 20 })
+  expect not found.is_best and found == plan(survey, Tuning { effort: 20 })
+  for at, channel in found.channels() {
+    expect model.allowed(survey, survey.radios[at]).has(channel)
+  }
 }

@@ -1,17 +1,54 @@
 // Looks for the plan with the highest score. It only picks among each radio's allowed choices, so
-// nothing here can break a rule, and no step ever returns a worse board than it was given.
-import ./board { Board }
+// nothing here can break a rule, and `find` never returns a worse plan than it started from.
+import random
+import ./board { Board, points_per_unit }
 
 // A change with at most this many possible plans takes a fraction of a second to try in full.
 const max_plans_to_try = 200_000
 
+// Annealing starts hot enough to move a radio through a loud neighbor's channel, and ends at the
+// cost of one retuning. A cooler start, such as 0.7, often misses the best plan.
+const first_temperature = 4.0 * points_per_unit
+const last_temperature = 0.01 * points_per_unit
+
+// A smaller change is annealed several times, until it has had as much work as this many radios.
+// For a few radios, many short runs find the best plan far more often than one long run does.
+const radios_to_anneal = 100
+
 pub data Found { picks: List<Size>, is_best: Bool }
 
-pub fn find(take board: Board) -> Found {
+pub fn find(take board: Board, effort: u32, seed: Int) -> Found {
   if has_few_plans(board) { return Found { picks: try_all(board), is_best: true } }
 
+  Found { picks: improve(board, effort, seed), is_best: false }
+}
+
+// Annealing can end somewhere worse than it began, so each run has to beat the best so far.
+fn improve(take board: Board, effort: u32, seed: Int) -> List<Size> {
+  movable = movable_radios(board)
   climb(edit board)
-  Found { picks: board.picks(), is_best: false }
+  var best = board.picks(), best_score = board.score, rng = random.new(seed)
+  for _ in 0..radios_to_anneal.ceil_div(movable.size) {
+    anneal(edit board, movable, effort, edit rng)
+    climb(edit board)
+    if board.score > best_score { (best, best_score) = (board.picks(), board.score) }
+  }
+
+  best
+}
+
+// Tries `effort` random moves for each radio. It accepts a loss less and less often as it cools,
+// which lets neighbors get out of each other's way where no single move would help.
+fn anneal(edit board: Board, movable: [Size], effort: u32, edit rng: random.Rng) {
+  for round in 0..effort {
+    progress = F64(round) / F64(effort)
+    temperature = first_temperature * (last_temperature / first_temperature).pow(progress)
+    for radio in movable {
+      pick = rng.below(board.choice_count(radio))
+      gain = board.gain(radio, pick)
+      if gain >= 0 or rng.float() < (F64(gain) / temperature).exp() { board.move(radio, pick) }
+    }
+  }
 }
 
 fn has_few_plans(board: Board) -> Bool {
