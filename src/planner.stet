@@ -44,14 +44,11 @@ pub fn plan(survey: Survey, tuning: Tuning = Tuning {}) -> Plan {
     }
   }
 
-  // There's no plan if some radio has no allowed channel, and there's no conflict otherwise.
-  claim if succeeds {
-    every radio in survey.radios { not is_stuck(survey, radio) }
-  }
-
-  claim if fails choices.Conflicts(_) {
-    any radio in survey.radios { is_stuck(survey, radio) }
-  }
+  // A valid survey gets a plan unless some radio has no allowed channel, and then it gets
+  // conflicts.
+  spec has_conflict = any radio in survey.radios { is_stuck(survey, radio) }
+  claim succeeds == (survey.is_valid() and not has_conflict)
+  claim if survey.is_valid() and has_conflict { fails choices.Conflicts(_) }
 
   survey.validate()
   allowed = choices.for_each_radio(survey)

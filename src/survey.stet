@@ -72,8 +72,42 @@ pub fn Channel.setting(self) -> Setting { Setting { channel: @number, width: @wi
 // Reads a survey file. Unknown fields are refused, since a misspelled "pinned" would free a radio.
 pub fn Survey.from_json(text: [u8]) -> Survey { json.decode_strict<Survey>(text) }
 
+spec fn has_name(radios: [Radio], name: Str) -> Bool {
+  any radio in radios { radio.name == name }
+}
+
+spec fn has_distinct_names(radios: [Radio]) -> Bool {
+  every later in 0..radios.size {
+    every earlier in 0..later { radios[earlier].name != radios[later].name }
+  }
+}
+
+spec fn has_distinct_settings(channels: [Channel]) -> Bool {
+  every later in 0..channels.size {
+    every earlier in 0..later {
+      (a, b) = (channels[earlier], channels[later])
+      a.band != b.band or a.number != b.number or a.width != b.width
+    }
+  }
+}
+
+spec fn hears_only_others(radios: [Radio], radio: Radio) -> Bool {
+  every source, _ in radio.hears { source != radio.name and has_name(radios, source) }
+}
+
+pub spec fn Survey.is_valid(self) -> Bool {
+  has_distinct_settings(@channels)
+    and has_distinct_names(@radios)
+    and (every radio in @radios { hears_only_others(@radios, radio) })
+    and (if @replan is some(names) {
+      every name in names { has_name(@radios, name) }
+    })
+}
+
 // Fails with the survey's first mistake, if it has any.
 pub fn Survey.validate(self) {
+  claim succeeds == @is_valid()
+
   check_channels(@channels)
   names = distinct_names(@radios)
   for radio in @radios {
@@ -93,8 +127,17 @@ pub fn Survey.validate(self) {
 
 // A setting with two ranges could be allowed by one of them and forbidden by the other.
 fn check_channels(channels: [Channel]) {
+  claim succeeds == has_distinct_settings(channels)
+
   var seen = Set<(Text, Setting)>()
-  for channel in channels {
+  for at, channel in channels {
+    invariant has_distinct_settings(channels[..at])
+    invariant every band: Text, setting: Setting {
+      seen.has((band, setting)) == any earlier in 0..at {
+        channels[earlier].band == band and channels[earlier].setting() == setting
+      }
+    }
+
     key = (channel.band, channel.setting())
     if seen.has(key) { fail Mistake.repeated_channel(channel) }
     seen.add(key)
@@ -102,6 +145,11 @@ fn check_channels(channels: [Channel]) {
 }
 
 fn distinct_names(radios: [Radio]) -> Set<Text> {
+  claim succeeds == has_distinct_names(radios)
+  claim if succeeds {
+    every name: Text { result.has(name) == has_name(radios, name) }
+  }
+
   var names = Set<Text>()
   for radio in radios {
     if names.has(radio.name) { fail Mistake.repeated_radio(radio.name) }
