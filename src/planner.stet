@@ -4,7 +4,7 @@ import ./choices { is_clear, is_current, is_stuck, must_stay }
 import ./interference { Interferer }
 import ./search
 import ./spectrum { Range }
-import ./survey { Channel, Dbm, Radio, Survey }
+import ./survey { Channel, Dbm, Radio, Survey, has_distinct_names }
 
 pub data Tuning {
   // How strongly a radio hears its own clients. Strong clients can bear more interference, so a
@@ -29,6 +29,20 @@ pub data Plan {
   is_best: Bool,  // Whether every possible plan was tried, so that none scores higher.
 }
 
+// A radio's interferers are exactly the radios that it hears on an overlapping channel, each with
+// its own reading of them. No other radio's readings come into it.
+spec fn reports_what_it_hears(radio: Radio, given: Assignment, all: [Assignment]) -> Bool {
+  (every entry in given.interferers {
+    identical(radio.hears.get(entry.source), some(entry.heard_dbm))
+  })
+    and (every other in all {
+      is_listed = any entry in given.interferers { entry.source == other.radio }
+      is_listed
+        == (radio.hears.has(other.radio)
+          and given.channel.range.overlap_khz(other.channel.range) > 0)
+    })
+}
+
 // Fails with a `survey.Mistake` if the survey has no clear meaning, or with `choices.Conflicts` if
 // no plan could keep the rules. The same survey and tuning always give the same plan.
 pub fn plan(survey: Survey, tuning: Tuning = Tuning {}) -> Plan {
@@ -41,6 +55,7 @@ pub fn plan(survey: Survey, tuning: Tuning = Tuning {}) -> Plan {
         and given.channel.band == radio.band
         and is_clear(survey, given.channel.range)
         and (is_current(radio, given.channel) or not must_stay(survey, radio))
+        and reports_what_it_hears(radio, given, result.assignments)
     }
   }
 
@@ -60,10 +75,13 @@ pub fn plan(survey: Survey, tuning: Tuning = Tuning {}) -> Plan {
 }
 
 fn assign(radios: [Radio], channels: [Channel]) -> List<Assignment> {
+  proved require has_distinct_names(radios)
   claim result.size == radios.size
   claim every at, radio in radios {
     result[at].radio == radio.name and result[at].channel == channels[at]
   }
+
+  claim every at, radio in radios { reports_what_it_hears(radio, result[at], result) }
 
   var placed = Map<Text, Range>()
   for at, radio in radios { placed[radio.name] = channels[at].range }

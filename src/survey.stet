@@ -76,7 +76,7 @@ spec fn has_name(radios: [Radio], name: Str) -> Bool {
   any radio in radios { radio.name == name }
 }
 
-spec fn has_distinct_names(radios: [Radio]) -> Bool {
+pub spec fn has_distinct_names(radios: [Radio]) -> Bool {
   every later in 0..radios.size {
     every earlier in 0..later { radios[earlier].name != radios[later].name }
   }
