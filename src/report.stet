@@ -1,0 +1,26 @@
+// Writes a plan for people to read.
+import unicode
+import ./planner { Assignment, Plan }
+
+pub fn plan_table(plan: Plan) -> Text {
+  var rows: List<List<Text>> = [
+    ["radio", "channel", "width", "status", "interference", "mostly from"],
+  ]
+  for given in plan.assignments { rows.push(row(given)) }
+
+  changed = plan.assignments.count(given => given.is_changed)
+  quality = if plan.is_best { "No plan scores higher." } else { "This is the best plan found." }
+  unicode.format_table(rows, [:left, :right, :right, :left, :right])
+    + "\nChanged {changed} of {plan.assignments.size.with_noun("radio", "radios")}. {quality}\n"
+}
+
+fn row(given: Assignment) -> List<Text> {
+  [
+    given.radio,
+    "{given.channel.number}",
+    "{given.channel.width} MHz",
+    if given.is_changed { "changed" } else { "kept" },
+    if given.interference_dbm is some(dbm) { "{dbm.to_fixed(1)} dBm" } else { "none" },
+    if given.interferers.first() is some(strongest) { strongest.source } else { "" },
+  ]
+}
