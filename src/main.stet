@@ -19,6 +19,7 @@ const defaults = Tuning {}
 // Plans access points' channels and widths from a survey file, or from standard input.
 data Options {
   file: cli.FileOrDash?,
+  json: Bool,                             // print the plan or the conflicts as JSON
   client_dbm: Dbm = defaults.client_dbm,  // clients' signal; higher favors wider channels
   effort: u32 = defaults.effort,          // random moves to try for each radio
   seed: Int = defaults.seed,              // another seed may find another plan
@@ -29,7 +30,8 @@ Options is cli.Cli { file as "FILE" }
 fn run(options: Options) -> Text {
   survey = Survey.from_json(io.reader_or_stdin(options.file?.path()).read_all())
   tuning = Tuning { client_dbm: options.client_dbm, effort: options.effort, seed: options.seed }
-  report.plan_table(planner.plan(survey, tuning))
+  plan = planner.plan(survey, tuning)
+  if options.json { report.plan_json(plan) } else { report.plan_table(plan) }
 }
 
 // Prints the message on standard error, with any control characters escaped, and returns the code.
@@ -37,7 +39,20 @@ fn report_error(exit_code: u8, message: Str) -> u8 {
   io.report(exit_code, "channel-plan: {system.unquoted_line(message)}")
 }
 
-fn report_conflicts(conflicts: Conflicts) -> u8 {
+// Returns `exit_code` if all of the output was written.
+fn print(exit_code: u8, output: Str) -> u8 {
+  io.with_stdout(add => add(output)) catch e {
+    return report_error(exit_output_lost, "the output is incomplete: {e}")
+  }
+
+  exit_code
+}
+
+fn report_conflicts(conflicts: Conflicts, as_json: Bool) -> u8 {
+  if as_json {
+    return print(exit_conflict, report.conflicts_json(conflicts))
+  }
+
   for conflict in conflicts.all { _ = report_error(exit_conflict, "conflict: {conflict}") }
   report_error(exit_conflict, "no plan can keep the rules")
 }
@@ -46,16 +61,12 @@ fn main() -> u8 {
   options = cli.read<Options>("channel-plan") catch e { return cli.report(e) }
   output = run(options) catch failure {
     return match failure {
-      Conflicts(conflicts) => report_conflicts(conflicts)
+      Conflicts(conflicts) => report_conflicts(conflicts, options.json)
       Mistake(mistake) => report_error(exit_bad_input, "bad survey: {mistake}")
       json.Error(e) => report_error(exit_bad_input, "bad survey: {e}")
       io.Error(e) => report_error(exit_bad_input, "{e}")
     }
   }
 
-  io.with_stdout(add => add(output)) catch e {
-    return report_error(exit_output_lost, "the output is incomplete: {e}")
-  }
-
-  0
+  print(0, output)
 }

@@ -1,5 +1,6 @@
 // These tests run the real main on a simulated machine.
 import server/scenarios { CommandResult, run_command, start_command }
+import ./planner { Plan }
 
 const office_bytes: [u8] = embed "../examples/office.json"
 
@@ -47,6 +48,27 @@ test "broken pins are reported, with no plan" with scenarios {
   with_tool(() => {
     expect run_edited(`5250.001, "high": 5350`, `5180, "high": 5185`)
       == CommandResult { exit_code: 1, stderr }
+  })
+}
+
+test "--json prints the library's plan" with scenarios {
+  with_tool(() => {
+    printed = run_command("office.json --json").stdout
+    expect json.decode<Plan>(printed) == planner.plan(Survey.from_json(office()))
+
+    document = json.parse(printed)
+    lab = document.at("assignments").item(1)
+    expect lab.at("radio").text() == "lab" and lab.at("channel").at("channel").int() == 46
+    expect printed.contains(`"interference_dbm": null`)
+  })
+}
+
+test "--json prints conflicts, with no plan" with scenarios {
+  message = "lobby is pinned, but channel 37 at 20 MHz isn't among the channels"
+  expected = `{"conflicts":[{"radio":"lobby","role":"pinned","message":"` + message + `"}]}`
+  with_tool(() => {
+    expect run_edited(`36, "width": 20}`, `37, "width": 20}`, "--json")
+      == CommandResult { exit_code: 1, stdout: json.pretty(expected) + "\n" }
   })
 }
 

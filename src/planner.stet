@@ -1,4 +1,5 @@
 // The library's entry point: `plan` takes a survey, and returns a channel and width for each radio.
+import json { Json }
 import ./board { Board }
 import ./choices { is_clear, is_current, is_stuck, must_stay }
 import ./interference { Interferer }
@@ -28,6 +29,9 @@ pub data Plan {
   assignments: List<Assignment>,  // These are in the order of the survey's radios.
   is_best: Bool,  // Whether every possible plan was tried, so that none scores higher.
 }
+
+pub Plan is Json
+pub Assignment is Json { writes_null = true }
 
 // A radio's interferers are exactly the radios that it hears on an overlapping channel, each with
 // its own reading of them. No other radio's readings come into it.

@@ -1,5 +1,7 @@
-// Writes a plan for people to read.
+// Writes a plan for people or programs to read.
+import json { Json }
 import unicode
+import ./choices { Conflicts, Role }
 import ./planner { Assignment, Plan }
 
 pub fn plan_table(plan: Plan) -> Text {
@@ -23,4 +25,21 @@ fn row(given: Assignment) -> List<Text> {
     if given.interference_dbm is some(dbm) { "{dbm.to_fixed(1)} dBm" } else { "none" },
     if given.interferers.first() is some(strongest) { strongest.source } else { "" },
   ]
+}
+
+pub fn plan_json(plan: Plan) -> Text { json.pretty(json.encode(plan)) + "\n" }
+
+data ConflictEntry { radio: Text, role: Role, message: Text }
+data ConflictList { conflicts: List<ConflictEntry> }
+
+ConflictList is Json
+
+pub fn conflicts_json(conflicts: Conflicts) -> Text {
+  entries = conflicts.all.map(each => ConflictEntry {
+    radio: each.radio,
+    role: each.role,
+    message: "{each}",
+  })
+
+  json.pretty(json.encode(ConflictList { conflicts: entries })) + "\n"
 }
