@@ -105,3 +105,17 @@ test "a change that's too large to try in full keeps its pins and bans, and repe
     expect model.allowed(survey, survey.radios[at]).has(channel)
   }
 }
+
+test "the extremes that a survey allows can be planned" {
+  (heard, client_dbm): (Dbm, Dbm) = (each(-200.0, 30.0), each(-200.0, 30.0))
+  channels = [
+    Channel { number: Int.min_value(), width: 1, range: Range { low: 0, high: 0.001 } },
+    Channel { number: Int.max_value(), width: Int.max_value(), range: range(0, 3_000_000) },
+  ]
+
+  radios = [radio("a", [("b", heard)]), radio("b", [("a", heard)])]
+  found = plan(Survey { channels, forbidden: [], radios }, Tuning { client_dbm })
+  expect found.assignments.all(
+    given => given.interference_dbm.map(dbm => dbm.is_finite()) else true
+  )
+}

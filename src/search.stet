@@ -3,7 +3,7 @@
 import random
 import ./board { Board, points_per_unit }
 
-// A change with at most this many possible plans takes a fraction of a second to try in full.
+// Trying this many plans takes a few seconds even if a thousand radios hear each one that moves.
 const max_plans_to_try = 200_000
 
 // Annealing starts hot enough to move a radio through a loud neighbor's channel, and ends at the
