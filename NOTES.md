@@ -19,3 +19,13 @@
 5. The interference reported for a radio comes from what that radio hears, and from all of it. What
    others hear of it is never averaged in or mirrored.
 6. If today's settings are allowed, the plan never scores worse than they do.
+
+## Other rules
+- A pin wins if `replan` names the same radio. An empty `replan` changes nothing, and just reports
+  today's interference.
+- Pinned radios that overlap each other aren't a conflict. Their interference is reported.
+- A radio that's being replanned may start from any setting, even an unlisted or forbidden one.
+- Channels that only share an edge don't interfere with each other.
+- A survey has a mistake if it lists a radio or a band's channel and width twice, if a radio hears
+  itself, or if it names a radio that isn't listed. Only the first mistake is reported.
+- The same survey and options always give the same plan.
