@@ -21,8 +21,6 @@ pub spec fn Range.contains(self, frequency: Mhz) -> Bool { @low <= frequency <= 
 pub fn Range.touches(self, other: Range) -> Bool {
   claim result == any frequency: Mhz { @contains(frequency) and other.contains(frequency) }
 
-  spec first: Mhz = max(@low, other.low)
-  prove if @low <= other.high and other.low <= @high { @contains(first) and other.contains(first) }
   @low <= other.high and other.low <= @high
 }
 

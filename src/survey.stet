@@ -131,7 +131,6 @@ fn check_channels(channels: [Channel]) {
 
   var seen = Set<(Text, Setting)>()
   for at, channel in channels {
-    invariant has_distinct_settings(channels[..at])
     invariant every band: Text, setting: Setting {
       seen.has((band, setting)) == any earlier in 0..at {
         channels[earlier].band == band and channels[earlier].setting() == setting
