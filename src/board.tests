@@ -1,10 +1,18 @@
 import random
 import ./model
-import ./samples { radio, survey_of }
+import ./samples { radio, radio_on, survey_by_primary, survey_of }
 import ./survey { Survey }
 
 fn open_board(survey: Survey, client_dbm: Dbm) -> Board {
   Board(survey.radios, survey.radios.map(_ => survey.channels), client_dbm)
+}
+
+test "a radio starts on its own channel and width, or else on its first choice" {
+  (number, width) = (each(36, 48), each(20, 40, 80))
+  survey = survey_by_primary([radio_on("a", number, width), radio_on("b", 48, 160), radio("c")])
+  picks = open_board(survey, -60.0).picks()
+  expect survey.radios[0].current == survey.channels[picks[0]].setting()
+  expect picks[1..] == [0, 0]
 }
 
 test "after any moves, the score is the model's, and each gain was foretold" (

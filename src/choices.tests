@@ -1,4 +1,4 @@
-import ./samples { channel, pinned, radio, radio_on, range, survey_of }
+import ./samples { channel, pinned, radio, radio_on, range, survey_by_primary, survey_of }
 
 fn numbers(survey: Survey) -> List<List<Int>> {
   for_each_radio(survey).map(channels => channels.map(each => each.number))
@@ -20,6 +20,15 @@ test "a radio that's pinned or outside the change has only its own setting" {
   survey = Survey { ..survey_of(radios), replan: Set.of(["a", "c"]) }
   expect numbers(survey) == [[38], [44], [36, 40, 44, 48, 38, 46, 42]]
   expect numbers(Survey { ..survey, replan: Set<Text>() }) == [[38], [44], [44]]
+}
+
+test "a pin is held to its own width, where one number has several" {
+  expect for_each_radio(survey_by_primary([pinned("a", 36, 40)], [range(5220, 5221)]))
+    == [[Channel { number: 36, width: 40, range: range(5170, 5210) }]]
+
+  banned = "touches the forbidden range 5220 to 5221 MHz"
+  expect conflicts(survey_by_primary([pinned("a", 36, 80)], [range(5220, 5221)]))
+    == ["a is pinned, but channel 36 at 80 MHz (5170 to 5250 MHz) {banned}"]
 }
 
 test "a radio only has the channels of its band" {

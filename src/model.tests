@@ -10,7 +10,7 @@ fn mhz(channel: Channel) -> (F64, F64) {
 
 fn mw(dbm: F64) -> F64 { F64(10).pow(dbm / 10.0) }
 
-fn is_on(radio: Radio, channel: Channel) -> Bool {
+pub fn is_on(radio: Radio, channel: Channel) -> Bool {
   radio.current == Setting { channel: channel.number, width: channel.width }
 }
 
@@ -57,10 +57,12 @@ pub fn tolerance(survey: Survey) -> F64 {
 }
 
 // Channels overlap in part or share edges, hearing is lopsided, and nothing is forbidden or pinned.
+// Each width has its own numbering, so a number alone doesn't name a channel.
 pub fn open_survey(edit rng: random.Rng, radio_count: Size, channel_count: Size) -> Survey {
   var channels = List<Channel>(), radios = List<Radio>()
-  for number in 0..channel_count {
+  for _ in 0..channel_count {
     (low, width) = (5000 + 10 * rng.below(10), 20 << rng.below(3))
+    number = channels.count(earlier => earlier.width == width)
     channels.push(Channel { number, width, range: range(low, low + width) })
   }
 

@@ -59,6 +59,7 @@ pub fn plan(survey: Survey, tuning: Tuning = Tuning {}) -> Plan {
         and given.channel.band == radio.band
         and is_clear(survey, given.channel.range)
         and (is_current(radio, given.channel) or not must_stay(survey, radio))
+        and given.is_changed != is_current(radio, given.channel)
         and reports_what_it_hears(radio, given, result.assignments)
     }
   }
@@ -82,7 +83,9 @@ fn assign(radios: [Radio], channels: [Channel]) -> List<Assignment> {
   proved require has_distinct_names(radios)
   claim result.size == radios.size
   claim every at, radio in radios {
-    result[at].radio == radio.name and result[at].channel == channels[at]
+    result[at].radio == radio.name
+      and result[at].channel == channels[at]
+      and result[at].is_changed != is_current(radio, channels[at])
   }
 
   claim every at, radio in radios { reports_what_it_hears(radio, result[at], result) }

@@ -1,6 +1,6 @@
 import random
 import ./model
-import ./samples { pinned, radio, radio_on, range, survey_of }
+import ./samples { pinned, radio, radio_on, range, survey_by_primary, survey_of }
 
 fn Plan.channels(self) -> List<Channel> { @assignments.map(each => each.channel) }
 
@@ -39,6 +39,21 @@ test "a radio isn't retuned for nothing" {
   expect numbers(survey) == [48] and not plan(survey).assignments[0].is_changed
 }
 
+test "a new width on the same channel number is a change" {
+  var survey = survey_by_primary([radio_on("a", 36, 20)])
+  survey.channels.retain(channel => channel.number == 36)
+  given = plan(survey).assignments[0]
+  expect given.channel.width == 80 and given.is_changed
+}
+
+test "a radio isn't given a new width for next to nothing" {
+  // Clients this faint gain well under 1% from a wider channel.
+  (number, width) = (each(36, 44), each(20, 40, 80))
+  survey = survey_by_primary([radio_on("a", number, width)])
+  given = plan(survey, Tuning { client_dbm: -120.0 }).assignments[0]
+  expect given.channel.number == number and given.channel.width == width and not given.is_changed
+}
+
 test "there's no plan for a broken pin or a mistaken survey" {
   expect plan(survey_of([pinned("a", 42, 80)], [range(5249, 5300)])) fails choices.Conflicts { .. }
   expect plan(survey_of([radio("a", [("b", -50.0)])])) fails :hears_unknown(_, _)
@@ -56,6 +71,7 @@ test "a plan keeps the model's rules, and reports the model's interference" (see
   expect stuck.is_empty() and found.assignments.size == survey.radios.size
   for at, given in found.assignments {
     expect model.allowed(survey, survey.radios[at]).has(given.channel)
+    expect given.is_changed != model.is_on(survey.radios[at], given.channel)
     expected = model.interference_mw(survey, found.channels(), at)
     reported = given.interference_dbm.map(dbm => F64(10).pow(dbm / 10.0)) else 0.0
     expect (reported - expected).abs() <= 1e-9 * expected

@@ -19,6 +19,20 @@ pub fn survey_of(radios: [Radio], forbidden: [Range] = []) -> Survey {
   Survey { channels, forbidden: copy forbidden, radios: copy radios }
 }
 
+// The same spectrum, with each wide channel named by its primary, as many installers do. So each
+// of 36, 40, 44 and 48 is listed at 20, 40 and 80 MHz.
+pub fn survey_by_primary(radios: [Radio], forbidden: [Range] = []) -> Survey {
+  var channels = List<Channel>()
+  for at, number in [36, 40, 44, 48] {
+    for width in [20, 40, 80] {
+      low = 5170 + 20 * at / width * width
+      channels.push(Channel { number, width, range: range(low, low + width) })
+    }
+  }
+
+  Survey { ..survey_of(radios, forbidden), channels }
+}
+
 pub fn radio(name: Str, hears: [(Text, Dbm)] = []) -> Radio {
   Radio { name, hears: Map.of_pairs(hears) }
 }
