@@ -33,6 +33,22 @@ test "after any moves, the score is the model's, and each gain was foretold" (
   }
 }
 
+test "the score is the model's under pins, bans, bands and a partial change" (seed: Int) {
+  var rng = random.new(seed)
+  survey = model.lawful_survey(edit rng, 8)
+  allowed = survey.radios.map(each => model.allowed(survey, each))
+  var board = Board(survey.radios, allowed, -60.0)
+  for at, each in survey.radios { expect model.is_on(each, allowed[at][board.pick(at)]) }
+
+  for _ in 0..10 {
+    expected = model.score(survey, List.filled_by(8, at => allowed[at][board.pick(at)]))
+    expect (F64(board.score) / points_per_unit - expected).abs() < model.tolerance(survey)
+
+    moved = rng.below(8)
+    board.move(moved, rng.below(allowed[moved].size))
+  }
+}
+
 test "a faint source still counts after twenty of the loudest have come and gone" {
   var radios = List.filled_by(20, at => radio("loud{at}"))
   hears: List<(Text, Dbm)> = radios.map(loud => (loud.name, 30.0))

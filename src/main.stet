@@ -28,6 +28,13 @@ data Options {
 Options is cli.Cli { file as "FILE" }
 
 fn run(options: Options) -> Text {
+  // The planner gets each option as it was given.
+  claim before planner.plan(_, given) {
+    identical(given.client_dbm, options.client_dbm)
+      and given.effort == options.effort
+      and given.seed == options.seed
+  }
+
   survey = Survey.from_json(io.reader_or_stdin(options.file?.path()).read_all())
   tuning = Tuning { client_dbm: options.client_dbm, effort: options.effort, seed: options.seed }
   plan = planner.plan(survey, tuning)

@@ -1,5 +1,7 @@
 // These tests run the real main on a simulated machine.
+import random
 import server/scenarios { CommandResult, run_command, start_command }
+import ./model
 import ./planner { Plan }
 
 const office_bytes: [u8] = embed "../examples/office.json"
@@ -87,6 +89,44 @@ test "bad input exits with 2, and says what's wrong" with scenarios {
 test "strong clients get wider channels" with scenarios {
   with_tool(() => {
     expect run_command("office.json --client-dbm 0").stdout.contains("cafe        42  80 MHz")
+  })
+}
+
+// This has too many plans to try them all, so the search's options matter.
+fn crowd() -> Survey {
+  var rng = random.new(1)
+  model.open_survey(edit rng, 30, 8)
+}
+
+fn plan_crowd(arguments: Str) -> Plan {
+  json.decode<Plan>(run_command("--json {arguments}", input: json.encode(crowd())).stdout)
+}
+
+test "--effort and --seed each reach the search" with scenarios {
+  with_tool(() => {
+    hasty = plan_crowd("--effort 1")
+    reseeded = plan_crowd("--effort 1 --seed -7")
+    longer = plan_crowd("--effort 3")
+    expect hasty != reseeded and hasty != longer
+
+    expect hasty == planner.plan(crowd(), Tuning { effort: 1, seed: 0 })
+    expect reseeded == planner.plan(crowd(), Tuning { effort: 1, seed: -7 })
+    expect longer == planner.plan(crowd(), Tuning { effort: 3, seed: 0 })
+  })
+}
+
+test "a plan that was searched for isn't called the best there is" with scenarios {
+  with_tool(() => {
+    table = run_command("--effort {each(0, 1)}", input: json.encode(crowd())).stdout
+    expect table.ends_with(" of 30 radios. This is the best plan found.\n")
+  })
+}
+
+test "--help gives the defaults" with scenarios {
+  with_tool(() => {
+    help = run_command("--help").stdout
+    expect help.contains("wider channels (-60 by default)")
+    expect help.contains("each radio (2000 by default)")
   })
 }
 

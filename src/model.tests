@@ -2,6 +2,7 @@
 // and random surveys to compare the two on.
 import random
 import ./samples { range }
+import ./spectrum { Range }
 import ./survey { Channel, Radio, Setting, Survey }
 
 fn mhz(channel: Channel) -> (F64, F64) {
@@ -97,6 +98,27 @@ pub fn ruled_survey(edit rng: random.Rng, radio_count: Size, channel_count: Size
   if rng.chance(0.5) { survey.replan = requested }
   survey
 }
+
+// A survey with bans, pins, two bands and often a partial change, in which every radio's current
+// setting is allowed. Both bands use the same numbers, for different ranges.
+pub fn lawful_survey(edit rng: random.Rng, radio_count: Size) -> Survey {
+  var survey = ruled_survey(edit rng, radio_count, 6)
+  for at in 1..4 {
+    survey.channels.push(Channel { ..survey.channels[at], band: "other", range: low_range(at) })
+  }
+
+  // No ban reaches this far, so each band has a clear channel.
+  survey.channels.push(Channel { number: 99, width: 20, range: range(6000, 6020) })
+  for at in 0..radio_count {
+    radio = survey.radios[at]
+    clear = allowed(Survey { ..survey, replan: none }, Radio { ..radio, pinned: false })
+    survey.radios[at].current = clear[rng.below(clear.size)].setting()
+  }
+
+  survey
+}
+
+fn low_range(at: Int) -> Range { range(2400 + 10 * at, 2422 + 10 * at) }
 
 // The highest score of all the plans that begin with `chosen`.
 pub fn best_score(survey: Survey, chosen: [Channel] = []) -> F64 {

@@ -90,6 +90,20 @@ test "a plan never scores worse than today's settings" (seed: Int) {
     >= model.score(survey, today) - model.tolerance(survey)
 }
 
+// Four radios are planned in full, and forty are annealed.
+test "nor does a plan with pins, bans, bands and a partial change" (seed: Int) {
+  var rng = random.new(seed)
+  var survey = model.lawful_survey(edit rng, each(4, 40))
+  client_dbm: Dbm = if rng.chance(0.5) { -60.0 } else { -90.0 }
+  today = plan(survey, Tuning { client_dbm, effort: 10 }).channels()
+  for at, channel in today { survey.radios[at].current = channel.setting() }
+
+  found = plan(survey, Tuning { client_dbm, effort: u32(rng.below(3)), seed }).channels()
+  expect model.score(survey, found, client_dbm)
+    >= model.score(survey, today, client_dbm) - model.tolerance(survey)
+  for at, channel in found { expect model.allowed(survey, survey.radios[at]).has(channel) }
+}
+
 test "two loud neighbors split the band" {
   radios = [radio_on("a", 36, 20, [("b", -50.0)]), radio_on("b", 40, 20, [("a", -50.0)])]
   expect numbers(survey_of(radios)).sorted() == [38, 46]
