@@ -57,9 +57,48 @@ pub spec fn is_stuck(survey: Survey, radio: Radio) -> Bool {
   every channel in survey.channels { not may_use(survey, radio, channel) }
 }
 
+spec fn is_role_of(survey: Survey, radio: Radio, role: Role) -> Bool {
+  (role == :pinned) == radio.pinned and (role != :free) == must_stay(survey, radio)
+}
+
+spec fn is_true_of(survey: Survey, radio: Radio, cause: Cause) -> Bool {
+  match cause {
+    :no_setting => must_stay(survey, radio) and radio.current is none
+    :unlisted_setting(setting) => must_stay(survey, radio)
+      and radio.current == setting
+      and (every channel in survey.channels {
+        channel.band != radio.band or not is_current(radio, channel)
+      })
+    :forbidden(channel, by) => must_stay(survey, radio)
+      and survey.channels.has(channel)
+      and channel.band == radio.band
+      and is_current(radio, channel)
+      and survey.forbidden.has(by)
+      and max(by.low, channel.range.low) <= min(by.high, channel.range.high)
+    :no_clear_channel => not must_stay(survey, radio)
+      and (every channel in survey.channels {
+        channel.band != radio.band or not is_clear(survey, channel.range)
+      })
+  }
+}
+
+spec fn describes(survey: Survey, radio: Radio, conflict: Conflict) -> Bool {
+  conflict.radio == radio.name
+    and conflict.band == radio.band
+    and is_role_of(survey, radio, conflict.role)
+    and is_true_of(survey, radio, conflict.cause)
+}
+
+// There's one conflict for each of these radios that's stuck, in order, and what it says is true.
+pub spec fn lists_stuck(survey: Survey, radios: [Radio], conflicts: [Conflict]) -> Bool {
+  stuck = radios.filter(radio => is_stuck(survey, radio))
+  conflicts.size == stuck.size
+    and every at, radio in stuck { describes(survey, radio, conflicts[at]) }
+}
+
 // A pin wins over a request to replan the same radio.
 pub fn role_of(survey: Survey, radio: Radio) -> Role {
-  claim (result != :free) == must_stay(survey, radio)
+  claim is_role_of(survey, radio, result)
 
   if radio.pinned { return :pinned }
   if survey.replan is some(names) and not names.has(radio.name) { :not_requested } else { :free }
@@ -68,6 +107,7 @@ pub fn role_of(survey: Survey, radio: Radio) -> Role {
 // Returns the channels that each radio may be given. A radio that has to stay gets only its own.
 pub fn for_each_radio(survey: Survey) -> List<List<Channel>> {
   claim fails == any radio in survey.radios { is_stuck(survey, radio) }
+  claim if fails Conflicts(found) { lists_stuck(survey, survey.radios, found.all) }
   claim if succeeds { result.size == survey.radios.size }
   claim if succeeds {
     every at, radio in survey.radios {
@@ -80,6 +120,9 @@ pub fn for_each_radio(survey: Survey) -> List<List<Channel>> {
   all = survey.radios.map(radio => allowed_channels(survey, radio))
   var conflicts = List<Conflict>()
   for at, radio in survey.radios {
+    invariant lists_stuck(survey, survey.radios[..at], conflicts)
+
+    prove all[at].is_empty() == is_stuck(survey, radio)
     if all[at].is_empty() { conflicts.push(explain(survey, radio)) }
   }
 
@@ -106,6 +149,9 @@ fn allowed_channels(survey: Survey, radio: Radio) -> List<Channel> {
 
 // Says why a radio has no allowed channel.
 fn explain(survey: Survey, radio: Radio) -> Conflict {
+  proved require is_stuck(survey, radio)
+  claim describes(survey, radio, result)
+
   role = role_of(survey, radio)
   cause: Cause = if role == :free { :no_clear_channel } else { why_it_cannot_stay(survey, radio) }
   Conflict { radio: radio.name, band: radio.band, role, cause }

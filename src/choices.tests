@@ -62,3 +62,8 @@ test "every conflict is reported, with its cause" {
     "e is being replanned, but no channel in band 6 is clear of the forbidden ranges",
   ]
 }
+
+test "a pin can't borrow a setting from another band" {
+  expect conflicts(survey_of([Radio { ..pinned("a", 36, 20), band: "6" }]))
+    == ["a is pinned, but channel 36 at 20 MHz isn't among the channels in band 6"]
+}

@@ -74,6 +74,20 @@ test "--json prints conflicts, with no plan" with scenarios {
   })
 }
 
+test "--json lists every conflict, each with its own role" with scenarios {
+  with_tool(() => {
+    result = run_edited("5250.001", "5000", "--json")
+    conflicts = json.parse(result.stdout).at("conflicts")
+    listed = List.filled_by(4, at => {
+      (conflicts.item(at).at("radio").text(), conflicts.item(at).at("role").text())
+    })
+
+    expect result.exit_code == 1
+    expect listed
+      == [("lobby", "pinned"), ("lab", "free"), ("cafe", "free"), ("attic", "not_requested")]
+  })
+}
+
 test "bad input exits with 2, and says what's wrong" with scenarios {
   with_tool(() => {
     expect run_command("x") == refused(`"x": no such file or folder`)

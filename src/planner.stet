@@ -1,7 +1,7 @@
 // The library's entry point: `plan` takes a survey, and returns a channel and width for each radio.
 import json { Json }
 import ./board { Board }
-import ./choices { is_clear, is_current, is_stuck, must_stay }
+import ./choices { is_clear, is_current, is_stuck, lists_stuck, must_stay }
 import ./interference { Interferer }
 import ./search
 import ./spectrum { Range }
@@ -47,6 +47,14 @@ spec fn reports_what_it_hears(radio: Radio, given: Assignment, all: [Assignment]
     })
 }
 
+spec fn is_pinned_on_a_ban(survey: Survey, radio: Radio) -> Bool {
+  radio.pinned and any channel in survey.channels {
+    channel.band == radio.band
+      and radio.current == channel.setting()
+      and any banned in survey.forbidden { banned.touches(channel.range) }
+  }
+}
+
 // Fails with a `survey.Mistake` if the survey has no clear meaning, or with `choices.Conflicts` if
 // no plan could keep the rules. The same survey and tuning always give the same plan.
 pub fn plan(survey: Survey, tuning: Tuning = Tuning {}) -> Plan {
@@ -69,6 +77,17 @@ pub fn plan(survey: Survey, tuning: Tuning = Tuning {}) -> Plan {
   spec has_conflict = any radio in survey.radios { is_stuck(survey, radio) }
   claim succeeds == (survey.is_valid() and not has_conflict)
   claim if survey.is_valid() and has_conflict { fails choices.Conflicts(_) }
+  claim if fails choices.Conflicts(conflicts) { lists_stuck(survey, survey.radios, conflicts.all) }
+
+  // No pin on a forbidden frequency gets by: there's no plan, and a conflict names the radio.
+  claim if survey.is_valid() {
+    every radio in survey.radios {
+      if is_pinned_on_a_ban(survey, radio) {
+        fails choices.Conflicts(conflicts)
+          and any conflict in conflicts.all { conflict.radio == radio.name }
+      }
+    }
+  }
 
   survey.validate()
   allowed = choices.for_each_radio(survey)
