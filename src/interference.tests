@@ -32,6 +32,7 @@ test "a listener gets the part of each source's power that's in its channel, str
 
 test "a wide listener gets all of a narrow source's power" {
   expect heard(range(5170, 5250), [("same", -60.0)]) == ["same 20.000 -60.00"]
+  expect heard(range(5170, 5330), [("wide", -60.0)]) == ["wide 80.000 -60.00"]
 }
 
 test "powers are added, and not their decibels" {

@@ -38,6 +38,13 @@ test "a survey is planned from a file or from standard input" with scenarios {
   })
 }
 
+test "the table gives a radio's total interference, and its strongest source" with scenarios {
+  with_tool(() => {
+    table = run_edited(`{"lab": -88}`, `{"lab": -91, "lobby": -88}`).stdout
+    expect table.contains("attic       42  80 MHz  kept        -86.2 dBm  lobby\n")
+  })
+}
+
 test "broken pins are reported, with no plan" with scenarios {
   banned = "touches the forbidden range 5180 to 5185 MHz"
   stderr = """

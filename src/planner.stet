@@ -2,7 +2,7 @@
 import json { Json }
 import ./board { Board }
 import ./choices { is_clear, is_current, is_stuck, lists_stuck, must_stay }
-import ./interference { Interferer }
+import ./interference { Interferer, is_measured, is_total_of }
 import ./search
 import ./spectrum { Range }
 import ./survey { Channel, Dbm, Radio, Survey, has_distinct_names }
@@ -47,6 +47,18 @@ spec fn reports_what_it_hears(radio: Radio, given: Assignment, all: [Assignment]
     })
 }
 
+// Each source is listed once, with the part of its reading that the two channels share, and the
+// total is the sum of those entries and of nothing else.
+spec fn adds_up(given: Assignment, all: [Assignment]) -> Bool {
+  given.interferers.all_distinct(entry => entry.source)
+    and (every entry in given.interferers {
+      any other in all {
+        other.radio == entry.source and is_measured(entry, other.channel.range, given.channel.range)
+      }
+    })
+    and is_total_of(given.interference_dbm, given.interferers)
+}
+
 spec fn is_pinned_on_a_ban(survey: Survey, radio: Radio) -> Bool {
   radio.pinned and any channel in survey.channels {
     channel.band == radio.band
@@ -69,6 +81,7 @@ pub fn plan(survey: Survey, tuning: Tuning = Tuning {}) -> Plan {
         and (is_current(radio, given.channel) or not must_stay(survey, radio))
         and given.is_changed != is_current(radio, given.channel)
         and reports_what_it_hears(radio, given, result.assignments)
+        and adds_up(given, result.assignments)
     }
   }
 
@@ -108,11 +121,30 @@ fn assign(radios: [Radio], channels: [Channel]) -> List<Assignment> {
   }
 
   claim every at, radio in radios { reports_what_it_hears(radio, result[at], result) }
+  claim every given in result { adds_up(given, result) }
 
   var placed = Map<Text, Range>()
-  for at, radio in radios { placed[radio.name] = channels[at].range }
+  for at, radio in radios {
+    invariant every earlier in 0..at { placed.get(radios[earlier].name) == channels[earlier].range }
+    invariant every name, range in placed {
+      any earlier in 0..at {
+        radios[earlier].name == name and channels[earlier].range == range
+      }
+    }
 
-  List.filled_by(radios.size, at => assignment(radios[at], channels[at], placed))
+    placed[radio.name] = channels[at].range
+  }
+
+  all = List.filled_by(radios.size, at => assignment(radios[at], channels[at], placed))
+  prove every at, radio in radios {
+    all[at].radio == radio.name and all[at].channel == channels[at]
+  }
+
+  prove every name, range in placed {
+    any other in all { other.radio == name and other.channel.range == range }
+  }
+
+  all
 }
 
 fn assignment(radio: Radio, channel: Channel, placed: Map<Text, Range>) -> Assignment {

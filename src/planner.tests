@@ -24,6 +24,14 @@ test "only the radio that hears the other suffers from it" {
   expect deaf.interference_dbm is none
 }
 
+test "a hundred faint sources are each listed once, and add up" {
+  sources = List.filled_by(100, at => pinned("ap{at}", 36, 20))
+  hears: List<(Text, Dbm)> = sources.map(source => (source.name, -120.0))
+  given = plan(survey_of([pinned("a", 36, 20, hears)] + sources)).assignments[0]
+  expect given.interferers.map(entry => entry.source) == sources.map(source => source.name)
+  expect given.interference_dbm.map(dbm => dbm.to_fixed(3)) == "-100.000"
+}
+
 test "a radio avoids one that it would drown, even if it can't hear that one" {
   expect numbers(survey_of([radio("loud"), pinned("meek", 36, 20, [("loud", -40.0)])])) == [46, 36]
 }
