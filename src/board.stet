@@ -4,6 +4,7 @@
 // formula, and the score is the sum of the speeds' logarithms. So halving one radio's speed costs
 // as much as doubling another's gains, and it never pays to drown a radio for a small gain.
 import ./interference { milliwatts, share }
+import ./scoring { in_attowatts, part_received, retuning_points, speed_points }
 import ./spectrum { Range }
 import ./survey { Channel, Dbm, Radio, Width }
 
@@ -51,6 +52,9 @@ pub fn Board.new(radios: [Radio], choices: [List<Channel>], client_dbm: Dbm) -> 
 }
 
 fn choice_for(radio: Radio, channel: Channel) -> Choice {
+  claim result.range == channel.range and result.width == channel.width
+  claim result.cost == retuning_points(radio, channel)
+
   is_change = radio.current is some(setting) and setting != channel.setting()
   Choice {
     range: channel.range,
@@ -72,9 +76,15 @@ fn link(edit nodes: [Node], radios: [Radio]) {
   }
 }
 
-fn attowatts(dbm: Dbm) -> F64 { milliwatts(dbm) * attowatts_per_mw }
+fn attowatts(dbm: Dbm) -> F64 {
+  claim identical(result, in_attowatts(dbm))
+
+  milliwatts(dbm) * attowatts_per_mw
+}
 
 fn Link.received(self, source: Range, listener: Range) -> Int {
+  claim result == part_received(@attowatts, source, listener)
+
   if source.overlap_khz(listener) == 0 { return 0 }
   (@attowatts * share(source, listener)).to_int() else panic("30 dBm is 1e18 attowatts, which fits")
 }
@@ -133,6 +143,8 @@ fn Board.listener_after(self, link: Link, from: Range, to: Range) -> State? {
 }
 
 fn Board.points(self, choice: Choice, interference: i128) -> Int {
+  claim result == speed_points(@client_attowatts, choice.width, interference) - choice.cost
+
   width = F64(choice.width)
   speed = width * (@client_attowatts / (noise_per_mhz * width + F64(interference))).log1p()
   points = (speed.ln() * points_per_unit).to_int() else panic("a speed is positive and finite")

@@ -1,0 +1,32 @@
+// What a plan's score means, worked out from the survey alone. Only claims use this. It follows the
+// README's formulas and calls none of the board's code, so that one slip can't change both.
+import ./choices { is_current }
+import ./spectrum { Range }
+import ./survey { Channel, Radio }
+
+const noise_attowatts_per_mhz = F64(10).pow(-95.0 / 10.0) * 1e15 / 20.0
+
+pub spec fn in_attowatts(dbm: F64) -> F64 { F64(10).pow(dbm / 10.0) * 1e15 }
+
+// The whole attowatts of a source's power that fall in a listener's range.
+pub spec fn part_received(attowatts: F64, source: Range, listener: Range) -> Int {
+  opaque
+
+  shared_khz =
+    min(source.high.units, listener.high.units) - max(source.low.units, listener.low.units)
+  if shared_khz <= 0 { return 0 }
+  (attowatts * (F64(shared_khz) / F64(source.high.units - source.low.units))).to_int() else 0
+}
+
+// The logarithm of a radio's speed, in billionths.
+pub spec fn speed_points(client_attowatts: F64, width: Int, interference: Int) -> Int {
+  opaque
+
+  unwanted = noise_attowatts_per_mhz * F64(width) + F64(interference)
+  ((F64(width) * (client_attowatts / unwanted).log1p()).ln() * 1e9).to_int() else 0
+}
+
+// Retuning costs 0.01, whether it's the channel or the width that changes.
+pub spec fn retuning_points(radio: Radio, channel: Channel) -> Int {
+  if radio.current is none or is_current(radio, channel) { 0 } else { 10_000_000 }
+}
