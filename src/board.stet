@@ -6,7 +6,9 @@
 import ./interference { milliwatts, share }
 import ./scoring { in_attowatts, part_received, retuning_points, speed_points }
 import ./spectrum { Range }
-import ./survey { Channel, Dbm, Radio, Width }
+import ./survey { Channel, Dbm, Radio, Width, has_distinct_names }
+
+part proofs/board
 
 // Scores and powers are whole numbers, so that a million moves and their reversals leave no error.
 pub const points_per_unit = 1e9
@@ -37,6 +39,8 @@ pub type Board {
 
 // Starts each radio on its current setting if that's among its choices, or else on the first.
 pub fn Board.new(radios: [Radio], choices: [List<Channel>], client_dbm: Dbm) -> Board {
+  proved require has_distinct_names(radios)
+
   var nodes = List<Node>(), states = List<State>()
   for at, radio in radios {
     node = Node { choices: choices[at].map(channel => choice_for(radio, channel)) }
@@ -64,15 +68,110 @@ fn choice_for(radio: Radio, channel: Channel) -> Choice {
 }
 
 fn link(edit nodes: [Node], radios: [Radio]) {
-  var positions = Map<Text, Size>()
-  for at, radio in radios { positions[radio.name] = at }
+  proved require nodes.size == radios.size and has_distinct_names(radios)
+  proved require every node in nodes { node.listeners.is_empty() }
+  claim nodes.size == radios.size
+  claim every at, node in nodes {
+    node.choices == (old nodes)[at].choices
+      and lists_sources(radios, at, node.sources)
+      and lists_listeners(radios, at, node.listeners, radios.size)
+  }
 
-  for listener, radio in radios {
-    for name, dbm in radio.hears {
-      source = positions.get(name) else panic("a valid survey only names its own radios")
-      nodes[listener].sources.push(Link { radio: source, attowatts: attowatts(dbm) })
-      nodes[source].listeners.push(Link { radio: listener, attowatts: attowatts(dbm) })
+  positions = positions_of(radios)
+  for listener in 0..radios.size {
+    invariant nodes.size == radios.size
+    invariant every at, node in nodes { node.choices == (old nodes)[at].choices }
+    invariant every at in 0..listener { lists_sources(radios, at, nodes[at].sources) }
+    invariant every at, node in nodes { lists_listeners(radios, at, node.listeners, listener) }
+
+    sources = sources_of(radios, listener, positions)
+    add_listener(edit nodes, listener, sources, proof_only(radios))
+    nodes[listener].sources = sources
+  }
+}
+
+fn positions_of(radios: [Radio]) -> Map<Text, Size> {
+  proved require has_distinct_names(radios)
+  claim finds_each(radios, result)
+
+  var positions = Map<Text, Size>()
+  for at, radio in radios {
+    invariant finds_each(radios[..at], positions)
+
+    positions[radio.name] = at
+  }
+
+  positions
+}
+
+fn sources_of(radios: [Radio], listener: Size, positions: Map<Text, Size>) -> List<Link> {
+  proved require listener < radios.size and finds_each(radios, positions)
+  claim lists_sources(radios, listener, result)
+
+  hears = radios[listener].hears
+  var sources = List<Link>()
+  for name, dbm in hears {
+    invariant sources.all_distinct(link => link.radio)
+    invariant every link in sources {
+      is_reading(radios, listener, link.radio, link.attowatts)
+        and not _rest.has(radios[link.radio].name)
     }
+
+    invariant every at, radio in radios {
+      if hears.has(radio.name) and not _rest.has(radio.name) { links_to(sources, at) }
+    }
+
+    source = positions.get(name) else panic("a valid survey only names its own radios")
+    sources.push(Link { radio: source, attowatts: attowatts(dbm) })
+  }
+
+  sources
+}
+
+// Tells each of a listener's sources that it's heard, and how strongly.
+fn add_listener(
+  edit nodes: [Node],
+  listener: Size,
+  sources: [Link],
+  radios: ProofOnly<List<Radio>>,
+) {
+  proved require listener < nodes.size == radios.size and lists_sources(radios, listener, sources)
+  proved require every at, node in nodes { lists_listeners(radios, at, node.listeners, listener) }
+  claim nodes.size == radios.size
+  claim every at, node in nodes {
+    node.choices == (old nodes)[at].choices
+      and identical(node.sources, (old nodes)[at].sources)
+      and lists_listeners(radios, at, node.listeners, listener + 1)
+  }
+
+  for done, link in sources {
+    invariant nodes.size == radios.size
+    invariant every at, node in nodes {
+      node.choices == (old nodes)[at].choices and identical(node.sources, (old nodes)[at].sources)
+    }
+
+    invariant every at, node in nodes {
+      count = if links_to(sources[..done], at) { listener + 1 } else { listener }
+      lists_listeners(radios, at, node.listeners, count)
+    }
+
+    prove not links_to(sources[..done], link.radio)
+    prove every at in 0..nodes.size {
+      links_to(sources[..done + 1], at) == (at == link.radio or links_to(sources[..done], at))
+    }
+
+    spec before = nodes[link.radio].listeners
+    nodes[link.radio].listeners.push(Link { radio: listener, attowatts: link.attowatts })
+    proof one_more_listener(
+      radios,
+      link.radio,
+      before,
+      nodes[link.radio].listeners.last() else link,
+    )
+  }
+
+  prove every at, node in nodes { lists_listeners(radios, at, node.listeners, listener + 1) } by {
+    if not links_to(sources, at) { no_more_listeners(radios, at, node.listeners, listener) }
   }
 }
 
