@@ -3,8 +3,9 @@
 // The score weighs width against interference. Each radio's speed is estimated by Shannon's
 // formula, and the score is the sum of the speeds' logarithms. So halving one radio's speed costs
 // as much as doubling another's gains, and it never pays to drown a radio for a small gain.
+import ./choices { is_current }
 import ./interference { milliwatts, share }
-import ./scoring { in_attowatts, part_received, retuning_points, speed_points }
+import ./scoring { Problem, in_attowatts, part_received, retuning_points, speed_points }
 import ./spectrum { Range }
 import ./survey { Channel, Dbm, Radio, Width, has_distinct_names }
 
@@ -30,29 +31,97 @@ data Node {
 
 data State { pick: Size, choice: Choice, interference: i128 = 0, points: Int = 0 }
 
+// The part of a board that no move changes.
+type Layout { client_attowatts: F64, nodes: List<Node>, problem: ProofOnly<Problem> }
+  claim identical(@client_attowatts, in_attowatts(@problem.client_dbm))
+  claim @nodes.size == @problem.radios.size == @problem.choices.size
+  claim every at, node in @nodes { is_node(@problem, at, node) }
+
 pub type Board {
-  client_attowatts: F64,
-  nodes: List<Node>,
+  layout: Layout,
   states: List<State>,
-  pub readonly score: Int = 0,
+  pub readonly score: Int,
+  pub readonly plan: ProofOnly<List<Channel>>,  // The channel that each radio is on.
 }
+  claim @states.size == @plan.size == @layout.nodes.size
+  claim every at, state in @states { is_state(@layout.problem, @plan, at, state) }
+
+  // After any number of moves, the running score is the one that the survey gives this plan.
+  claim @score == @layout.problem.score(@plan)
+
+pub spec fn Board.problem(self) -> Problem { @layout.problem }
 
 // Starts each radio on its current setting if that's among its choices, or else on the first.
 pub fn Board.new(radios: [Radio], choices: [List<Channel>], client_dbm: Dbm) -> Board {
-  proved require has_distinct_names(radios)
-
-  var nodes = List<Node>(), states = List<State>()
-  for at, radio in radios {
-    node = Node { choices: choices[at].map(channel => choice_for(radio, channel)) }
-    pick = choices[at].find_where(channel => radio.current == channel.setting()) else 0
-    states.push(State { pick, choice: node.choices[pick] })
-    nodes.push(node)
+  proved require choices.size == radios.size and has_distinct_names(radios)
+  proved require every radio in radios { not radio.hears.has(radio.name) }
+  claim identical(result.problem(), Problem { radios, choices, client_dbm })
+  claim every at, radio in radios {
+    if choices[at].any(channel => is_current(radio, channel)) { is_current(radio, result.plan[at]) }
   }
 
+  layout = Layout(radios, choices, client_dbm)
+  var states = List<State>()
+  spec var plan = List<Channel>()
+  for at, radio in radios {
+    invariant states.size == plan.size == at
+    invariant every done, state in states { is_placed(layout.problem, plan, done, state) }
+    invariant every done in 0..at {
+      if choices[done].any(channel => is_current(radios[done], channel)) {
+        is_current(radios[done], plan[done])
+      }
+    }
+
+    pick = choices[at].find_where(channel => radio.current == channel.setting()) else 0
+    states.push(State { pick, choice: layout.nodes[at].choices[pick] })
+    spec plan = plan + [choices[at][pick]]
+  }
+
+  Board.scored(layout, states, proof_only(plan))
+}
+
+// Works out the interference and the points of radios that have been placed.
+fn Board.scored(
+  take layout: Layout,
+  take states: List<State>,
+  plan: ProofOnly<List<Channel>>,
+) -> Board {
+  proved require states.size == plan.size == layout.nodes.size
+  proved require every at, state in states { is_placed(layout.problem, plan, at, state) }
+  claim identical(result.layout, layout) and result.plan == plan
+
+  var score = 0
+  for at in 0..layout.nodes.size {
+    invariant states.size == plan.size
+    invariant every radio, state in states { is_placed(layout.problem, plan, radio, state) }
+    invariant every done in 0..at { is_state(layout.problem, plan, done, states[done]) }
+    invariant score == range_list(0, at).sum(done => layout.problem.points_at(plan, done))
+
+    prove plan.with_item_at(at, layout.problem.choices[at][states[at].pick]) == plan
+    states[at] = layout.state_on(states, at, states[at].pick, plan)
+    score += states[at].points
+  }
+
+  Board { layout, states, score, plan }
+}
+
+fn Layout.new(radios: [Radio], choices: [List<Channel>], client_dbm: Dbm) -> Layout {
+  proved require choices.size == radios.size and has_distinct_names(radios)
+  proved require every radio in radios { not radio.hears.has(radio.name) }
+  claim identical(result.problem, Problem { radios, choices, client_dbm })
+
+  var nodes =
+    List.filled_by(radios.size, at => Node { choices: choices_for(radios[at], choices[at]) })
   link(edit nodes, radios)
-  var board = Board { client_attowatts: attowatts(client_dbm), nodes, states }
-  for at in 0..radios.size { board.put(at, board.state_on(at, board.states[at].pick)) }
-  board
+  spec problem = Problem { radios, choices, client_dbm }
+  Layout { client_attowatts: attowatts(client_dbm), nodes, problem: proof_only(problem) }
+}
+
+fn choices_for(radio: Radio, channels: [Channel]) -> List<Choice> {
+  claim result.size == channels.size
+  claim every at, choice in result { is_choice(choice, radio, channels[at]) }
+
+  channels.map(channel => choice_for(radio, channel))
 }
 
 fn choice_for(radio: Radio, channel: Channel) -> Choice {
@@ -188,52 +257,124 @@ fn Link.received(self, source: Range, listener: Range) -> Int {
   (@attowatts * share(source, listener)).to_int() else panic("30 dBm is 1e18 attowatts, which fits")
 }
 
-pub fn Board.radio_count(self) -> Size { @nodes.size }
-pub fn Board.choice_count(self, radio: Size) -> Size { @nodes[radio].choices.size }
+pub fn Board.radio_count(self) -> Size { @layout.nodes.size }
+pub fn Board.choice_count(self, radio: Size) -> Size { @layout.nodes[radio].choices.size }
 pub fn Board.pick(self, radio: Size) -> Size { @states[radio].pick }
 pub fn Board.picks(self) -> List<Size> { @states.map(state => state.pick) }
 
+// The plan that there would be if the radio took this choice.
+pub spec fn Board.plan_with(self, radio: Int, pick: Int) -> [Channel] {
+  choices = @problem().choices.get(radio) else return @plan
+  channel = choices.get(pick) else return @plan
+  @plan.with_item_at(radio, channel)
+}
+
 // How much the score would rise if the radio took this choice.
 pub fn Board.gain(self, radio: Size, pick: Size) -> Int {
-  (before, after) = (@states[radio], @state_on(radio, pick))
+  claim result == @problem().score(@plan_with(radio, pick)) - @score
+
+  (before, after) = (@states[radio], @layout.state_on(@states, radio, pick, @plan))
+  spec problem = @problem()
+  spec to = problem.choices[radio][pick]
+  spec next = @plan.with_item_at(radio, to)
+  spec links = @layout.nodes[radio].listeners
+  proof score_after_move(problem, @plan, radio, to, links)
+  proof listeners_are_others(problem, radio, @layout.nodes[radio])
+
   var gain = after.points - before.points
-  for link in @nodes[radio].listeners {
-    listener = @listener_after(link, before.choice.range, after.choice.range) else continue
-    gain += listener.points - @states[link.radio].points
+  for done, link in @layout.nodes[radio].listeners {
+    invariant gain
+      == rise_at(problem, @plan, next, radio)
+        + links[..done].sum(each => rise_at(problem, @plan, next, each.radio))
+
+    state = @states[link.radio]
+    proof listener_follows(problem, @plan, radio, to, link, state)
+    listener =
+      @layout.listener_after(state, link, before.choice.range, after.choice.range) else continue
+    gain += listener.points - state.points
   }
 
   gain
 }
 
 pub fn Board.move(edit self, radio: Size, pick: Size) {
-  (before, after) = (@states[radio], @state_on(radio, pick))
-  @put(radio, after)
-  for at in 0..@nodes[radio].listeners.size {
-    link = @nodes[radio].listeners[at]
-    listener = @listener_after(link, before.choice.range, after.choice.range) else continue
-    @put(link.radio, listener)
-  }
-}
+  claim identical(@problem(), (old self).problem())
+  claim @plan == (old self).plan_with(radio, pick)
 
-fn Board.put(edit self, radio: Size, state: State) {
-  @score += state.points - @states[radio].points
-  @states[radio] = state
+  (before, after) = (@states[radio], @layout.state_on(@states, radio, pick, @plan))
+  spec problem = @problem()
+  spec plan = @plan
+  spec to = problem.choices[radio][pick]
+  spec next = plan.with_item_at(radio, to)
+  spec links = @layout.nodes[radio].listeners
+  proof score_after_move(problem, plan, radio, to, links)
+  proof listeners_are_others(problem, radio, @layout.nodes[radio])
+
+  @score += after.points - before.points
+  @states[radio] = after
+  for done, link in @layout.nodes[radio].listeners {
+    invariant @score
+      == old @score
+        + rise_at(problem, plan, next, radio)
+        + links[..done].sum(each => rise_at(problem, plan, next, each.radio))
+    invariant @states.size == plan.size
+    invariant every at, state in @states {
+      if at == radio or links_to(links[..done], at) {
+        is_state(problem, next, at, state)
+      } else {
+        is_state(problem, plan, at, state)
+      }
+    }
+
+    prove not links_to(links[..done], link.radio)
+    prove every at in 0..plan.size {
+      links_to(links[..done + 1], at) == (at == link.radio or links_to(links[..done], at))
+    }
+
+    state = @states[link.radio]
+    proof listener_follows(problem, plan, radio, to, link, state)
+    listener =
+      @layout.listener_after(state, link, before.choice.range, after.choice.range) else continue
+    @score += listener.points - state.points
+    @states[link.radio] = listener
+  }
+
+  prove every at, state in @states { is_state(problem, next, at, state) } by {
+    if at != radio { one_source_moves(problem, plan, radio, to, at) }
+  }
+
+  @plan = proof_only(next)
 }
 
 // The state that a radio would have on this choice, with the others where they are.
-fn Board.state_on(self, radio: Size, pick: Size) -> State {
+fn Layout.state_on(
+  self,
+  states: [State],
+  radio: Size,
+  pick: Size,
+  plan: ProofOnly<List<Channel>>,
+) -> State {
+  proved require states.size == plan.size == @nodes.size
+  proved require every at, state in states { is_placed(@problem, plan, at, state) }
+  claim radio < plan.size and pick < @problem.choices[radio].size and result.pick == pick
+  claim is_state(@problem, plan.with_item_at(radio, @problem.choices[radio][pick]), radio, result)
+
   choice = @nodes[radio].choices[pick]
+  spec links = @nodes[radio].sources
   var interference: i128 = 0
-  for link in @nodes[radio].sources {
-    interference += link.received(@states[link.radio].choice.range, choice.range)
+  for done, link in @nodes[radio].sources {
+    invariant interference == links[..done].sum(each => heard_over(each, states, choice.range))
+
+    interference += link.received(states[link.radio].choice.range, choice.range)
   }
 
+  spec next = plan.with_item_at(radio, @problem.choices[radio][pick])
+  proof sources_add_up(@problem, next, states, radio, links, choice.range)
   State { pick, choice, interference, points: @points(choice, interference) }
 }
 
 // A listener's state after its source moves between two ranges, or none if it wouldn't notice.
-fn Board.listener_after(self, link: Link, from: Range, to: Range) -> State? {
-  state = @states[link.radio]
+fn Layout.listener_after(self, state: State, link: Link, from: Range, to: Range) -> State? {
   change = link.received(to, state.choice.range) - link.received(from, state.choice.range)
   if change == 0 { return none }
 
@@ -241,7 +382,7 @@ fn Board.listener_after(self, link: Link, from: Range, to: Range) -> State? {
   State { ..state, interference, points: @points(state.choice, interference) }
 }
 
-fn Board.points(self, choice: Choice, interference: i128) -> Int {
+fn Layout.points(self, choice: Choice, interference: i128) -> Int {
   claim result == speed_points(@client_attowatts, choice.width, interference) - choice.cost
 
   width = F64(choice.width)

@@ -22,11 +22,45 @@ pub spec fn part_received(attowatts: F64, source: Range, listener: Range) -> Int
 pub spec fn speed_points(client_attowatts: F64, width: Int, interference: Int) -> Int {
   opaque
 
-  unwanted = noise_attowatts_per_mhz * F64(width) + F64(interference)
+  // A proof's numbers have no limit, but no survey that fits in memory gets near this one.
+  if not i128.min_value() <= interference <= i128.max_value() { return 0 }
+  unwanted = noise_attowatts_per_mhz * F64(width) + F64(i128(interference))
   ((F64(width) * (client_attowatts / unwanted).log1p()).ln() * 1e9).to_int() else 0
 }
 
 // Retuning costs 0.01, whether it's the channel or the width that changes.
 pub spec fn retuning_points(radio: Radio, channel: Channel) -> Int {
   if radio.current is none or is_current(radio, channel) { 0 } else { 10_000_000 }
+}
+
+// What's being solved. A plan is a list with a channel for each radio.
+pub spec data Problem { radios: List<Radio>, choices: List<List<Channel>>, client_dbm: F64 }
+
+pub spec fn Problem.has_radio(self, plan: [Channel], at: Int) -> Bool {
+  0 <= at < @radios.size and at < plan.size
+}
+
+// This only looks at the listener's reading of the source, and never at the other direction.
+pub spec fn Problem.heard_from(self, plan: [Channel], listener: Int, source: Int) -> Int {
+  if not @has_radio(plan, listener) or not @has_radio(plan, source) { return 0 }
+  dbm = @radios[listener].hears.get(@radios[source].name) else return 0
+  part_received(in_attowatts(dbm), plan[source].range, plan[listener].range)
+}
+
+pub spec fn Problem.interference_at(self, plan: [Channel], listener: Int) -> Int {
+  opaque
+
+  range_list(0, @radios.size).sum(source => @heard_from(plan, listener, source))
+}
+
+pub spec fn Problem.points_at(self, plan: [Channel], at: Int) -> Int {
+  if not @has_radio(plan, at) { return 0 }
+  speed_points(in_attowatts(@client_dbm), plan[at].width, @interference_at(plan, at))
+    - retuning_points(@radios[at], plan[at])
+}
+
+pub spec fn Problem.score(self, plan: [Channel]) -> Int {
+  opaque
+
+  range_list(0, @radios.size).sum(at => @points_at(plan, at))
 }
