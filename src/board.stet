@@ -260,7 +260,13 @@ fn Link.received(self, source: Range, listener: Range) -> Int {
 pub fn Board.radio_count(self) -> Size { @layout.nodes.size }
 pub fn Board.choice_count(self, radio: Size) -> Size { @layout.nodes[radio].choices.size }
 pub fn Board.pick(self, radio: Size) -> Size { @states[radio].pick }
-pub fn Board.picks(self) -> List<Size> { @states.map(state => state.pick) }
+
+pub fn Board.picks(self) -> List<Size> {
+  claim @problem().has_picks(result) and @problem().plan_of(result) == @plan
+  claim every at, pick in result { pick == @pick(at) }
+
+  @states.map(state => state.pick)
+}
 
 // The plan that there would be if the radio took this choice.
 pub spec fn Board.plan_with(self, radio: Int, pick: Int) -> [Channel] {

@@ -53,6 +53,10 @@ pub spec fn may_use(survey: Survey, radio: Radio, channel: Channel) -> Bool {
     and (is_current(radio, channel) or not must_stay(survey, radio))
 }
 
+pub spec fn usable_by(survey: Survey, radio: Radio) -> [Channel] {
+  survey.channels.filter(channel => may_use(survey, radio, channel))
+}
+
 pub spec fn is_stuck(survey: Survey, radio: Radio) -> Bool {
   every channel in survey.channels { not may_use(survey, radio, channel) }
 }
@@ -108,6 +112,10 @@ pub fn role_of(survey: Survey, radio: Radio) -> Role {
 pub fn for_each_radio(survey: Survey) -> List<List<Channel>> {
   claim fails == any radio in survey.radios { is_stuck(survey, radio) }
   claim if fails Conflicts(found) { lists_stuck(survey, survey.radios, found.all) }
+  claim if succeeds {
+    result == survey.radios.map(radio => usable_by(survey, radio))
+  }
+
   claim if succeeds { result.size == survey.radios.size }
   claim if succeeds {
     every at, radio in survey.radios {
@@ -131,6 +139,7 @@ pub fn for_each_radio(survey: Survey) -> List<List<Channel>> {
 }
 
 fn allowed_channels(survey: Survey, radio: Radio) -> List<Channel> {
+  claim result == usable_by(survey, radio)
   claim every channel in result {
     survey.channels.has(channel) and may_use(survey, radio, channel)
   }

@@ -1,8 +1,9 @@
 // The library's entry point: `plan` takes a survey, and returns a channel and width for each radio.
 import json { Json }
 import ./board { Board }
-import ./choices { is_clear, is_current, is_stuck, lists_stuck, must_stay }
+import ./choices { is_clear, is_current, is_stuck, lists_stuck, may_use, must_stay, usable_by }
 import ./interference { Interferer, is_measured, is_total_of }
+import ./scoring { Problem }
 import ./search
 import ./spectrum { Range }
 import ./survey { Channel, Dbm, Radio, Survey, has_distinct_names }
@@ -67,6 +68,28 @@ spec fn is_pinned_on_a_ban(survey: Survey, radio: Radio) -> Bool {
   }
 }
 
+spec fn problem_of(survey: Survey, tuning: Tuning) -> Problem {
+  Problem {
+    radios: survey.radios,
+    choices: survey.radios.map(radio => usable_by(survey, radio)),
+    client_dbm: tuning.client_dbm,
+  }
+}
+
+// These channels, one for each radio, keep every rule.
+spec fn is_lawful(survey: Survey, channels: [Channel]) -> Bool {
+  channels.size == survey.radios.size and every at, radio in survey.radios {
+    survey.channels.has(channels[at]) and may_use(survey, radio, channels[at])
+  }
+}
+
+spec fn is_today(survey: Survey, channels: [Channel]) -> Bool {
+  is_lawful(survey, channels)
+    and every at, radio in survey.radios { is_current(radio, channels[at]) }
+}
+
+spec fn Plan.chosen(self) -> [Channel] { @assignments.map(given => given.channel) }
+
 // Fails with a `survey.Mistake` if the survey has no clear meaning, or with `choices.Conflicts` if
 // no plan could keep the rules. The same survey and tuning always give the same plan.
 pub fn plan(survey: Survey, tuning: Tuning = Tuning {}) -> Plan {
@@ -102,18 +125,33 @@ pub fn plan(survey: Survey, tuning: Tuning = Tuning {}) -> Plan {
     }
   }
 
+  // If today's settings are allowed, the plan never scores worse than they do.
+  spec problem = problem_of(survey, tuning)
+  claim if succeeds {
+    every today: List<Channel> {
+      if is_today(survey, today) { problem.score(result.chosen()) >= problem.score(today) }
+    }
+  }
+
   survey.validate()
   allowed = choices.for_each_radio(survey)
 
   board = Board(survey.radios, allowed, tuning.client_dbm)
+  prove identical(board.problem(), problem)
+  prove every today: List<Channel> {
+    if is_today(survey, today) { today == board.plan }
+  }
+
   found = search.find(board, tuning.effort, tuning.seed)
   channels = List.filled_by(survey.radios.size, at => allowed[at][found.picks[at]])
+  prove channels == problem.plan_of(found.picks)
   Plan { assignments: assign(survey.radios, channels), is_best: found.is_best }
 }
 
 fn assign(radios: [Radio], channels: [Channel]) -> List<Assignment> {
   proved require has_distinct_names(radios)
   claim result.size == radios.size
+  claim result.map(given => given.channel) == channels[..radios.size]
   claim every at, radio in radios {
     result[at].radio == radio.name
       and result[at].channel == channels[at]

@@ -64,3 +64,22 @@ pub spec fn Problem.score(self, plan: [Channel]) -> Int {
 
   range_list(0, @radios.size).sum(at => @points_at(plan, at))
 }
+
+// The search names a plan by the position of each radio's channel among its choices.
+pub spec fn Problem.has_picks(self, picks: [Size]) -> Bool {
+  picks.size == @choices.size and every at, pick in picks { pick < @choices[at].size }
+}
+
+pub spec fn Problem.plan_of(self, picks: [Size]) -> [Channel] {
+  require @has_picks(picks)
+
+  range_list(0, picks.size).map(at => @choices[at][picks[at]])
+}
+
+pub spec fn Problem.scores(self, picks: [Size], score: Int) -> Bool {
+  @has_picks(picks) and @score(@plan_of(picks)) == score
+}
+
+pub spec fn Problem.reaches(self, picks: [Size], score: Int) -> Bool {
+  @has_picks(picks) and @score(@plan_of(picks)) >= score
+}

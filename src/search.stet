@@ -2,6 +2,7 @@
 // nothing here can break a rule, and `find` never returns a worse plan than it started from.
 import random
 import ./board { Board, points_per_unit }
+import ./scoring { Problem }
 
 // Trying this many plans takes a few seconds even if a thousand radios hear each one that moves.
 const max_plans_to_try = 200_000
@@ -18,6 +19,8 @@ const radios_to_anneal = 100
 pub data Found { picks: List<Size>, is_best: Bool }
 
 pub fn find(take board: Board, effort: u32, seed: Int) -> Found {
+  claim board.problem().reaches(result.picks, board.score)
+
   if has_few_plans(board) { return Found { picks: try_all(board), is_best: true } }
 
   Found { picks: improve(board, effort, seed), is_best: false }
@@ -25,10 +28,15 @@ pub fn find(take board: Board, effort: u32, seed: Int) -> Found {
 
 // Annealing can end somewhere worse than it began, so each run has to beat the best so far.
 fn improve(take board: Board, effort: u32, seed: Int) -> List<Size> {
+  claim (old board).problem().reaches(result, (old board).score)
+
   movable = movable_radios(board)
   climb(edit board)
   var best = board.picks(), best_score = board.score, rng = random.new(seed)
   for _ in 0..radios_to_anneal.ceil_div(movable.size) {
+    invariant identical(board.problem(), (old board).problem())
+    invariant board.problem().scores(best, best_score) and best_score >= (old board).score
+
     anneal(edit board, movable, effort, edit rng)
     climb(edit board)
     if board.score > best_score { (best, best_score) = (board.picks(), board.score) }
@@ -40,6 +48,8 @@ fn improve(take board: Board, effort: u32, seed: Int) -> List<Size> {
 // Tries `effort` random moves for each radio. It accepts a loss less and less often as it cools,
 // which lets neighbors get out of each other's way where no single move would help.
 fn anneal(edit board: Board, movable: [Size], effort: u32, edit rng: random.Rng) {
+  claim identical(board.problem(), (old board).problem())
+
   for round in 0..effort {
     progress = F64(round) / F64(effort)
     temperature = first_temperature * (last_temperature / first_temperature).pow(progress)
@@ -63,20 +73,42 @@ fn has_few_plans(board: Board) -> Bool {
 
 // Counts through every plan like an odometer. The starting plan wins a tie.
 fn try_all(take board: Board) -> List<Size> {
+  claim (old board).problem().reaches(result, (old board).score)
+
   movable = movable_radios(board)
   start = board.picks()
   var best = copy start, best_score = board.score
   while advance(edit board, movable, start) {
+    invariant identical(board.problem(), (old board).problem())
+    invariant board.problem().scores(best, best_score) and best_score >= (old board).score
+
     if board.score <= best_score { continue }
     best_score = board.score
-    for radio in movable { best[radio] = board.pick(radio) }
+    save_picks(edit best, board, movable)
   }
 
   best
 }
 
+// Only a movable radio's pick can differ, so this is quick however large the building is.
+fn save_picks(edit picks: [Size], board: Board, movable: [Size]) {
+  proved require board.problem().has_picks(picks) and are_movable(board.problem(), movable)
+  claim board.problem().scores(picks, board.score)
+
+  for done, radio in movable {
+    invariant board.problem().has_picks(picks)
+    invariant every earlier in 0..done { picks[movable[earlier]] == board.pick(movable[earlier]) }
+
+    picks[radio] = board.pick(radio)
+  }
+
+  prove board.problem().plan_of(picks) == board.plan
+}
+
 // Moves to the next plan. Returns false once every radio has come back to where it started.
 fn advance(edit board: Board, movable: [Size], start: [Size]) -> Bool {
+  claim identical(board.problem(), (old board).problem())
+
   for radio in movable {
     next = (board.pick(radio) + 1) % board.choice_count(radio)
     board.move(radio, next)
@@ -89,6 +121,9 @@ fn advance(edit board: Board, movable: [Size], start: [Size]) -> Bool {
 // Moves one radio at a time to its best choice, until no single move helps. The score is a whole
 // number that rises with each move, so this ends.
 fn climb(edit board: Board) {
+  claim identical(board.problem(), (old board).problem())
+  claim board.score >= old board.score
+
   movable = movable_radios(board)
   loop {
     before = board.score
@@ -98,8 +133,14 @@ fn climb(edit board: Board) {
 }
 
 fn move_to_best(edit board: Board, radio: Size) {
+  claim identical(board.problem(), (old board).problem())
+  claim board.score >= old board.score
+
   var best = board.pick(radio), best_gain = 0
   for pick in 0..board.choice_count(radio) {
+    invariant best_gain == 0
+      or best_gain == board.problem().score(board.plan_with(radio, best)) - board.score
+
     gain = board.gain(radio, pick)
     if gain > best_gain { (best, best_gain) = (pick, gain) }
   }
@@ -107,7 +148,14 @@ fn move_to_best(edit board: Board, radio: Size) {
   if best_gain > 0 { board.move(radio, best) }
 }
 
+spec fn are_movable(problem: Problem, movable: [Size]) -> Bool {
+  (every radio in movable { radio < problem.choices.size })
+    and (every radio, choices in problem.choices { choices.size <= 1 or movable.has(radio) })
+}
+
 fn movable_radios(board: Board) -> List<Size> {
+  claim are_movable(board.problem(), result)
+
   var movable = List<Size>()
   for radio in 0..board.radio_count() {
     if board.choice_count(radio) > 1 { movable.push(radio) }
