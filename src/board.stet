@@ -50,6 +50,7 @@ pub type Board {
   claim @score == @layout.problem.score(@plan)
 
 pub spec fn Board.problem(self) -> Problem { @layout.problem }
+pub spec fn Board.picked(self) -> [Size] { @states.map(state => state.pick) }
 
 // Starts each radio on its current setting if that's among its choices, or else on the first.
 pub fn Board.new(radios: [Radio], choices: [List<Channel>], client_dbm: Dbm) -> Board {
@@ -263,7 +264,7 @@ pub fn Board.pick(self, radio: Size) -> Size { @states[radio].pick }
 
 pub fn Board.picks(self) -> List<Size> {
   claim @problem().has_picks(result) and @problem().plan_of(result) == @plan
-  claim every at, pick in result { pick == @pick(at) }
+  claim result == @picked()
 
   @states.map(state => state.pick)
 }
@@ -306,6 +307,7 @@ pub fn Board.gain(self, radio: Size, pick: Size) -> Int {
 pub fn Board.move(edit self, radio: Size, pick: Size) {
   claim identical(@problem(), (old self).problem())
   claim @plan == (old self).plan_with(radio, pick)
+  claim radio < @plan.size and @picked() == (old self).picked().with_item_at(radio, pick)
 
   (before, after) = (@states[radio], @layout.state_on(@states, radio, pick, @plan))
   spec problem = @problem()
@@ -324,6 +326,10 @@ pub fn Board.move(edit self, radio: Size, pick: Size) {
         + rise_at(problem, plan, next, radio)
         + links[..done].sum(each => rise_at(problem, plan, next, each.radio))
     invariant @states.size == plan.size
+    invariant every at, state in @states {
+      state.pick == if at == radio { pick } else { (old @states)[at].pick }
+    }
+
     invariant every at, state in @states {
       if at == radio or links_to(links[..done], at) {
         is_state(problem, next, at, state)

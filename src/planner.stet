@@ -133,6 +133,13 @@ pub fn plan(survey: Survey, tuning: Tuning = Tuning {}) -> Plan {
     }
   }
 
+  // A plan that's said to be the best scores as well as any that keeps the rules.
+  claim if succeeds and result.is_best {
+    every rival: List<Channel> {
+      if is_lawful(survey, rival) { problem.score(result.chosen()) >= problem.score(rival) }
+    }
+  }
+
   survey.validate()
   allowed = choices.for_each_radio(survey)
 
@@ -145,6 +152,16 @@ pub fn plan(survey: Survey, tuning: Tuning = Tuning {}) -> Plan {
   found = search.find(board, tuning.effort, tuning.seed)
   channels = List.filled_by(survey.radios.size, at => allowed[at][found.picks[at]])
   prove channels == problem.plan_of(found.picks)
+  prove every rival: List<Channel> {
+    if is_lawful(survey, rival) { problem.permits(rival) }
+  }
+
+  prove every rival: List<Channel> {
+    if found.is_best and problem.permits(rival) { problem.score(channels) >= problem.score(rival) }
+  } by {
+    scoring.best_beats_any_plan(problem, found.picks, rival)
+  }
+
   Plan { assignments: assign(survey.radios, channels), is_best: found.is_best }
 }
 

@@ -83,3 +83,24 @@ pub spec fn Problem.scores(self, picks: [Size], score: Int) -> Bool {
 pub spec fn Problem.reaches(self, picks: [Size], score: Int) -> Bool {
   @has_picks(picks) and @score(@plan_of(picks)) >= score
 }
+
+pub spec fn Problem.is_best(self, picks: [Size]) -> Bool {
+  every rival: List<Size> {
+    if @has_picks(rival) { @reaches(picks, @score(@plan_of(rival))) }
+  }
+}
+
+// Each radio has one of its choices.
+pub spec fn Problem.permits(self, plan: [Channel]) -> Bool {
+  plan.size == @choices.size and every at, channel in plan { @choices[at].has(channel) }
+}
+
+pub proof fn best_beats_any_plan(problem: Problem, picks: [Size], rival: List<Channel>) {
+  require problem.is_best(picks), problem.permits(rival)
+  require every channels in problem.choices { channels.size <= 1 << 48 }
+  claim problem.reaches(picks, problem.score(rival))
+
+  rival_picks =
+    range_list(0, rival.size).map(at => Size(problem.choices[at].find(rival[at]) else 0))
+  prove problem.has_picks(rival_picks) and problem.plan_of(rival_picks) == rival
+}

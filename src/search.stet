@@ -4,6 +4,8 @@ import random
 import ./board { Board, points_per_unit }
 import ./scoring { Problem }
 
+part proofs/search
+
 // Trying this many plans takes a few seconds even if a thousand radios hear each one that moves.
 const max_plans_to_try = 200_000
 
@@ -20,6 +22,7 @@ pub data Found { picks: List<Size>, is_best: Bool }
 
 pub fn find(take board: Board, effort: u32, seed: Int) -> Found {
   claim board.problem().reaches(result.picks, board.score)
+  claim if result.is_best { board.problem().is_best(result.picks) }
 
   if has_few_plans(board) { return Found { picks: try_all(board), is_best: true } }
 
@@ -74,14 +77,29 @@ fn has_few_plans(board: Board) -> Bool {
 // Counts through every plan like an odometer. The starting plan wins a tie.
 fn try_all(take board: Board) -> List<Size> {
   claim (old board).problem().reaches(result, (old board).score)
+  claim (old board).problem().is_best(result)
 
   movable = movable_radios(board)
   start = board.picks()
+  spec problem = board.problem()
+  prove every rival: List<Size> {
+    if problem.has_picks(rival) { rival == start or is_ahead(problem, start, rival, start) }
+  } by {
+    all_are_ahead_at_first(problem, start, rival)
+  }
+
   var best = copy start, best_score = board.score
   while advance(edit board, movable, start) {
     invariant identical(board.problem(), (old board).problem())
     invariant board.problem().scores(best, best_score) and best_score >= (old board).score
+    invariant every rival: List<Size> {
+      if problem.has_picks(rival) {
+        problem.score(problem.plan_of(rival)) <= best_score
+          or is_ahead(problem, start, rival, board.picked())
+      }
+    }
 
+    prove problem.scores(board.picked(), board.score)
     if board.score <= best_score { continue }
     best_score = board.score
     save_picks(edit best, board, movable)
@@ -107,12 +125,48 @@ fn save_picks(edit picks: [Size], board: Board, movable: [Size]) {
 
 // Moves to the next plan. Returns false once every radio has come back to where it started.
 fn advance(edit board: Board, movable: [Size], start: [Size]) -> Bool {
-  claim identical(board.problem(), (old board).problem())
+  spec problem = (old board).problem()
+  spec before = (old board).picked()
+  proved require are_movable(problem, movable) and problem.has_picks(start)
+  claim identical(board.problem(), problem)
 
-  for radio in movable {
+  // No plan is skipped.
+  claim every rival: List<Size> {
+    if is_ahead(problem, start, rival, before) {
+      result and (rival == board.picked() or is_ahead(problem, start, rival, board.picked()))
+    }
+  }
+
+  for done, radio in movable {
+    invariant identical(board.problem(), problem)
+    invariant problem.has_picks(board.picked()) and problem.has_picks(before)
+    invariant every at in 0..start.size {
+      if done == movable.size or at < movable[done] {
+        is_last_turn(problem, start, before, at) and board.picked()[at] == start[at]
+      } else {
+        board.picked()[at] == before[at]
+      }
+    }
+
     next = (board.pick(radio) + 1) % board.choice_count(radio)
+    prove next
+      == if before[radio] + 1 == problem.choices[radio].size { 0 } else { before[radio] + 1 }
     board.move(radio, next)
-    if next != start[radio] { return true }
+    if next != start[radio] {
+      prove every rival: List<Size> {
+        if is_ahead(problem, start, rival, before) {
+          rival == board.picked() or is_ahead(problem, start, rival, board.picked())
+        }
+      } by {
+        none_is_skipped(problem, start, rival, before, board.picked(), radio)
+      }
+
+      return true
+    }
+  }
+
+  prove every rival: List<Size> { not is_ahead(problem, start, rival, before) } by {
+    none_is_ahead_at_last(problem, start, rival, before)
   }
 
   false
@@ -150,6 +204,9 @@ fn move_to_best(edit board: Board, radio: Size) {
 
 spec fn are_movable(problem: Problem, movable: [Size]) -> Bool {
   (every radio in movable { radio < problem.choices.size })
+    and (every later in 0..movable.size {
+      every at in 0..later { movable[at] < movable[later] }
+    })
     and (every radio, choices in problem.choices { choices.size <= 1 or movable.has(radio) })
 }
 
