@@ -40,3 +40,32 @@ test "annealing finds a floor's interference-free plan, which climbing misses" {
   expect not is_quiet(survey, find(open_board(survey), 0, 0).picks)
   expect is_quiet(survey, find(open_board(survey), 2000, 0).picks)
 }
+
+// Radios that hear nothing, and have these numbers of choices.
+fn board_with(counts: [Size]) -> Board {
+  radios = List.filled_by(counts.size, at => radio("ap{at}"))
+  choices = counts.map(count => List.filled_by(count, at => samples.channel(at, 20)))
+  Board(radios, choices, -60.0)
+}
+
+test "every plan is tried if there are at most 200,000" {
+  expect find(board_with([400, 1, 500]), 0, 0).is_best
+  expect not find(board_with([3, 163, 409]), 0, 0).is_best  // This has 200,001.
+
+  // This has 2^64, which mustn't wrap around to none.
+  expect not find(board_with(List.filled(64, Size(2))), 0, 0).is_best
+}
+
+test "however hasty the search, moving one more radio wouldn't help" (seed: Int) {
+  var rng = random.new(seed)
+  survey = model.open_survey(edit rng, 12, 6)
+  picks = improve(open_board(survey), u32(rng.below(3)), seed)
+  limit = score(survey, picks) + model.tolerance(survey)
+  for at in 0..12 {
+    for pick in 0..6 {
+      var moved = copy picks
+      moved[at] = pick
+      expect score(survey, moved) <= limit
+    }
+  }
+}

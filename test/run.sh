@@ -34,5 +34,11 @@ test ! -s out
 expect_exit 2 "$PROGRAM" missing
 expect_text err 'no such file or folder'
 
+# A plan that couldn't be written mustn't pass for a success.
+if [ -c /dev/full ]; then
+  expect_exit 3 sh -c '"$0" survey.json > /dev/full' "$PROGRAM"
+  expect_text err 'the output is incomplete'
+fi
+
 expect_exit 0 "$PROGRAM" --help
 expect_text out usage
