@@ -66,12 +66,6 @@ pub fn Board.new(radios: [Radio], choices: [List<Channel>], client_dbm: Dbm) -> 
   spec var plan = List<Channel>()
   for at, radio in radios {
     invariant states.size == plan.size == at
-    invariant every done, state in states { is_placed(layout.problem, plan, done, state) }
-    invariant every done in 0..at {
-      if choices[done].any(channel => is_current(radios[done], channel)) {
-        is_current(radios[done], plan[done])
-      }
-    }
 
     pick = choices[at].find_where(channel => radio.current == channel.setting()) else 0
     states.push(State { pick, choice: layout.nodes[at].choices[pick] })
@@ -93,9 +87,6 @@ fn Board.scored(
 
   var score = 0
   for at in 0..layout.nodes.size {
-    invariant states.size == plan.size
-    invariant every radio, state in states { is_placed(layout.problem, plan, radio, state) }
-    invariant every done in 0..at { is_state(layout.problem, plan, done, states[done]) }
     invariant score == range_list(0, at).sum(done => layout.problem.points_at(plan, done))
 
     prove plan.with_item_at(at, layout.problem.choices[at][states[at].pick]) == plan
@@ -149,10 +140,7 @@ fn link(edit nodes: [Node], radios: [Radio]) {
 
   positions = positions_of(radios)
   for listener in 0..radios.size {
-    invariant nodes.size == radios.size
-    invariant every at, node in nodes { node.choices == (old nodes)[at].choices }
     invariant every at in 0..listener { lists_sources(radios, at, nodes[at].sources) }
-    invariant every at, node in nodes { lists_listeners(radios, at, node.listeners, listener) }
 
     sources = sources_of(radios, listener, positions)
     add_listener(edit nodes, listener, sources, proof_only(radios))
@@ -165,11 +153,7 @@ fn positions_of(radios: [Radio]) -> Map<Text, Size> {
   claim finds_each(radios, result)
 
   var positions = Map<Text, Size>()
-  for at, radio in radios {
-    invariant finds_each(radios[..at], positions)
-
-    positions[radio.name] = at
-  }
+  for at, radio in radios { positions[radio.name] = at }
 
   positions
 }
@@ -215,33 +199,12 @@ fn add_listener(
   }
 
   for done, link in sources {
-    invariant nodes.size == radios.size
-    invariant every at, node in nodes {
-      node.choices == (old nodes)[at].choices and identical(node.sources, (old nodes)[at].sources)
-    }
-
     invariant every at, node in nodes {
       count = if links_to(sources[..done], at) { listener + 1 } else { listener }
       lists_listeners(radios, at, node.listeners, count)
     }
 
-    prove not links_to(sources[..done], link.radio)
-    prove every at in 0..nodes.size {
-      links_to(sources[..done + 1], at) == (at == link.radio or links_to(sources[..done], at))
-    }
-
-    spec before = nodes[link.radio].listeners
     nodes[link.radio].listeners.push(Link { radio: listener, attowatts: link.attowatts })
-    proof one_more_listener(
-      radios,
-      link.radio,
-      before,
-      nodes[link.radio].listeners.last() else link,
-    )
-  }
-
-  prove every at, node in nodes { lists_listeners(radios, at, node.listeners, listener + 1) } by {
-    if not links_to(sources, at) { no_more_listeners(radios, at, node.listeners, listener) }
   }
 }
 
@@ -330,6 +293,7 @@ pub fn Board.move(edit self, radio: Size, pick: Size) {
       state.pick == if at == radio { pick } else { (old @states)[at].pick }
     }
 
+    // The radios that have been updated follow the new plan, and the rest still follow the old one.
     invariant every at, state in @states {
       if at == radio or links_to(links[..done], at) {
         is_state(problem, next, at, state)

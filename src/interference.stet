@@ -88,9 +88,7 @@ pub fn interferers(
     if own.overlap_khz(range) > 0 { found.push(measure(source, heard_dbm, range, own)) }
   }
 
-  spec unsorted = found
   found.sort_by(entry => -entry.dbm)
-  proof permutation_all(found, unsorted, entry => is_reading(entry, hears, own, placed))
   found
 }
 

@@ -191,9 +191,6 @@ fn assign(radios: [Radio], channels: [Channel]) -> List<Assignment> {
   }
 
   all = List.filled_by(radios.size, at => assignment(radios[at], channels[at], placed))
-  prove every at, radio in radios {
-    all[at].radio == radio.name and all[at].channel == channels[at]
-  }
 
   prove every name, range in placed {
     any other in all { other.radio == name and other.channel.range == range }

@@ -37,7 +37,6 @@ fn improve(take board: Board, effort: u32, seed: Int) -> List<Size> {
   climb(edit board)
   var best = board.picks(), best_score = board.score, rng = random.new(seed)
   for _ in 0..radios_to_anneal.ceil_div(movable.size) {
-    invariant identical(board.problem(), (old board).problem())
     invariant board.problem().scores(best, best_score) and best_score >= (old board).score
 
     anneal(edit board, movable, effort, edit rng)
@@ -92,6 +91,8 @@ fn try_all(take board: Board) -> List<Size> {
   while advance(edit board, movable, start) {
     invariant identical(board.problem(), (old board).problem())
     invariant board.problem().scores(best, best_score) and best_score >= (old board).score
+
+    // Every plan has been matched or beaten, or is still to come.
     invariant every rival: List<Size> {
       if problem.has_picks(rival) {
         problem.score(problem.plan_of(rival)) <= best_score
@@ -119,8 +120,6 @@ fn save_picks(edit picks: [Size], board: Board, movable: [Size]) {
 
     picks[radio] = board.pick(radio)
   }
-
-  prove board.problem().plan_of(picks) == board.plan
 }
 
 // Moves to the next plan. Returns false once every radio has come back to where it started.
@@ -138,7 +137,6 @@ fn advance(edit board: Board, movable: [Size], start: [Size]) -> Bool {
   }
 
   for done, radio in movable {
-    invariant identical(board.problem(), problem)
     invariant problem.has_picks(board.picked()) and problem.has_picks(before)
     invariant every at in 0..start.size {
       if done == movable.size or at < movable[done] {
@@ -165,10 +163,6 @@ fn advance(edit board: Board, movable: [Size], start: [Size]) -> Bool {
     }
   }
 
-  prove every rival: List<Size> { not is_ahead(problem, start, rival, before) } by {
-    none_is_ahead_at_last(problem, start, rival, before)
-  }
-
   false
 }
 
@@ -192,6 +186,7 @@ fn move_to_best(edit board: Board, radio: Size) {
 
   var best = board.pick(radio), best_gain = 0
   for pick in 0..board.choice_count(radio) {
+    // Gains are exact, so a move that's foretold to help can't lower the score.
     invariant best_gain == 0
       or best_gain == board.problem().score(board.plan_with(radio, best)) - board.score
 

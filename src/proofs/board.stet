@@ -48,17 +48,6 @@ spec fn lists_listeners(radios: [Radio], source: Int, links: [Link], count: Int)
     })
 }
 
-proof fn one_more_listener(radios: [Radio], source: Int, links: [Link], link: Link) {
-  require lists_listeners(radios, source, links, link.radio)
-  require is_reading(radios, link.radio, source, link.attowatts)
-  claim lists_listeners(radios, source, links + [link], link.radio + 1)
-}
-
-proof fn no_more_listeners(radios: [Radio], source: Int, links: [Link], count: Int) {
-  require lists_listeners(radios, source, links, count), not can_hear(radios, count, source)
-  claim lists_listeners(radios, source, links, count + 1)
-}
-
 spec fn is_choice(choice: Choice, radio: Radio, channel: Channel) -> Bool {
   choice.range == channel.range
     and choice.width == channel.width
@@ -108,9 +97,7 @@ proof fn sum_over_links(links: [Link], terms: [Int]) {
   if links.last() is some(last) {
     rest = links[..links.size - 1]
     fewer = terms.with_item_at(last.radio, 0)
-    prove every link in rest { link.radio != last.radio }
     sum_over_links(rest, fewer)
-    sum_same(rest, link => term_at(terms, link.radio), link => term_at(fewer, link.radio))
   }
 }
 
@@ -129,8 +116,6 @@ proof fn sources_add_up(
   require every other, state in states { other == at or state.choice.range == plan[other].range }
   claim links.sum(link => heard_over(link, states, own)) == problem.interference_at(plan, at)
 
-  unfold lists_sources(problem.radios, at, links)
-  unfold problem.interference_at(plan, at)
   terms = range_list(0, problem.radios.size).map(source => problem.heard_from(plan, at, source))
   sum_over_links(links, terms)
   sum_same(links, link => heard_over(link, states, own), link => term_at(terms, link.radio))
@@ -144,8 +129,6 @@ proof fn one_source_moves(problem: Problem, plan: [Channel], radio: Int, to: Cha
   claim problem.interference_at(next, at) - problem.heard_from(next, at, radio)
     == problem.interference_at(plan, at) - problem.heard_from(plan, at, radio)
 
-  unfold problem.interference_at(next, at)
-  unfold problem.interference_at(plan, at)
   sum_differs_at(
     range_list(0, problem.radios.size),
     radio,
@@ -174,13 +157,9 @@ proof fn score_after_move(
     == rise_at(problem, plan, next, radio)
       + links.sum(link => rise_at(problem, plan, next, link.radio))
 
-  unfold lists_listeners(problem.radios, radio, links, plan.size)
   unfold problem.score(next)
   unfold problem.score(plan)
   rises = range_list(0, plan.size).map(at => rise_at(problem, plan, next, at))
-  all = range_list(0, problem.radios.size)
-  prove all.sum(at => rise_at(problem, plan, next, at))
-    == all.sum(at => problem.points_at(next, at)) - all.sum(at => problem.points_at(plan, at))
   prove rises.sum() == problem.score(next) - problem.score(plan)
   others = rises.with_item_at(radio, 0)
   prove every at in 0..plan.size { others[at] == 0 or links_to(links, at) } by {

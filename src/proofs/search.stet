@@ -41,20 +41,6 @@ spec fn last_difference(a: [Size], b: [Size], count: Int) -> Int {
 proof fn all_are_ahead_at_first(problem: Problem, start: [Size], rival: [Size]) {
   require problem.has_picks(start), problem.has_picks(rival)
   claim rival == start or is_ahead(problem, start, rival, start)
-
-  unfold is_ahead(problem, start, rival, start)
-  radio = last_difference(rival, start, start.size)
-  if radio >= 0 {
-    prove turns(problem, start, rival, radio) > turns(problem, start, start, radio)
-  }
-}
-
-proof fn none_is_ahead_at_last(problem: Problem, start: [Size], rival: [Size], picks: [Size]) {
-  require problem.has_picks(start), problem.has_picks(picks)
-  require every radio in 0..picks.size { is_last_turn(problem, start, picks, radio) }
-  claim not is_ahead(problem, start, rival, picks)
-
-  unfold is_ahead(problem, start, rival, picks)
 }
 
 // One wheel turns a step, and those before it go from their last turn back to their first.
