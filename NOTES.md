@@ -25,6 +25,8 @@
   today's interference.
 - Pinned radios that overlap each other aren't a conflict. Their interference is reported.
 - A radio that's being replanned may start from any setting, even an unlisted or forbidden one.
+- A new width on the same channel number is a change, and costs as much as any other retuning. A
+  radio that had no setting is shown as changed, but that costs nothing.
 - Channels that only share an edge don't interfere with each other.
 - A survey has a mistake if it lists a radio or a band's channel and width twice, if a radio hears
   itself, or if it names a radio that isn't listed. Only the first mistake is reported.

@@ -86,17 +86,37 @@ radios took 12 seconds, and 10,000 took two and a half minutes and 340 MB.
 
 ## What's proved, and what's tested
 
-Proved of `planner.plan`, for every survey on which it finishes without a panic:
+Proved of `planner.plan`, for every survey and tuning on which it finishes without a panic:
 - Each radio gets one of the supplied channels of its band, and no part of it touches a forbidden
   range.
-- A radio that's pinned or outside the change keeps its channel and width.
+- A radio that's pinned or outside the change keeps its channel and width. A radio is marked as
+  changed exactly when its channel or its width is new.
 - A survey without mistakes gets a plan if every radio has an allowed channel, and otherwise fails
-  with conflicts.
-- A radio's listed interferers are just the radios that it hears on overlapping channels, each with
-  the listener's own reading.
+  with conflicts. They name just the radios that have none, once each and in order, and the reason
+  that each gives is true. So a pin on a forbidden frequency is always named.
+- A radio's listed interferers are just the radios that it hears on overlapping channels, once
+  each, with the listener's own reading. Each one's overlap and power are as described above, and
+  the radio's total is the sum of those powers and nothing else.
+- If every radio has a current setting and all are allowed, the plan never scores worse than they
+  do.
+- If the plan is called the best, no plan that keeps the rules scores higher.
 
-Only tested, mostly against a slow model:
-- The interference figures in dBm, and which conflicts are listed and why.
-- The score, that a small change gets the best plan, and that a plan never scores worse than
-  allowed current settings.
-- Reading surveys and printing plans, and that the planner finishes without a panic.
+It's also proved that the command hands `--client-dbm`, `--effort` and `--seed` to the planner just
+as it parsed them.
+
+Where the proofs stop:
+- The score in them is the one in [src/scoring.stet](src/scoring.stet). It's the formula above, with
+  each power cut to whole attowatts and each logarithm to billionths, and it uses only the
+  listener's readings. The figures in dBm are proved to be the formulas' floating-point values.
+  That both are close to the exact values is only tested.
+- They begin at a `Survey` and end at a `Plan` or its conflicts. Reading JSON and options, printing
+  and the exit codes are only tested.
+
+Also only tested, mostly against a slow model:
+- That a change of at most 200,000 plans is tried in full, and how good annealing's plans are.
+- That the effort and the seed affect the search, and that the same ones give the same plan.
+- That interferers are listed strongest first, and which mistake a bad survey is refused for.
+- That the planner finishes, and without a panic.
+
+The limits on single values, such as a reading's range in dBm, are checked at run time as a survey
+is read or built.
