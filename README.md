@@ -6,7 +6,7 @@ alone. [NOTES.md](NOTES.md) has the rules, and how we read the spec where it's o
 
 ## The command
 
-    $ stet build -o tmp/channel-plan
+    $ stet build src/channel-plan/main.stet -o tmp/channel-plan
     $ tmp/channel-plan examples/office.json
     radio  channel   width  status   interference  mostly from
     lobby       36  20 MHz  kept        -96.0 dBm  attic
@@ -42,14 +42,14 @@ channel. The planner lists them all, and offers no plan.
 
 ## The library
 
-Import its modules from src/ by path. `planner.plan` does no input or output. It returns a `Plan`,
-or fails with `Conflicts` or a `Mistake`. This is [examples/replan.stet](examples/replan.stet):
+Add this folder to your project with `stet add DIR wifi/channel_planner`, and write
+`import wifi/channel_planner`. The scope, here `wifi`, is yours to choose. `channel_planner.plan`
+does no input or output. It returns a `Plan`, or fails with `Conflicts` or a `Mistake`. This is
+[examples/replan.stet](examples/replan.stet), which is inside the package and so needs no scope:
 
 ```stet
 // Finds a channel for a new radio, next to one that's pinned.
-import /src/planner
-import /src/spectrum { Range }
-import /src/survey { Channel, Radio, Setting, Survey }
+import channel_planner { Channel, Radio, Range, Setting, Survey }
 
 fn main() {
   channels = [
@@ -63,7 +63,8 @@ fn main() {
     Radio { name: "lab", hears: Map.of_pairs([("hall", -52.0)]) },
   ]
 
-  plan = planner.plan(Survey { channels, forbidden: [Range { low: 2474, high: 2500 }], radios })
+  forbidden = [Range { low: 2474, high: 2500 }]
+  plan = channel_planner.plan(Survey { channels, forbidden, radios })
   for given in plan.assignments { Console.print("{given.radio}: {given.channel.setting()}") }
 }
 ```
@@ -86,7 +87,7 @@ radios took 12 seconds, and 10,000 took two and a half minutes and 340 MB.
 
 ## What's proved, and what's tested
 
-Proved of `planner.plan`, for every survey and tuning on which it finishes without a panic:
+Proved of `plan`, for every survey and tuning on which it finishes without a panic:
 - Each radio gets one of the supplied channels of its band, and no part of it touches a forbidden
   range.
 - A radio that's pinned or outside the change keeps its channel and width. A radio is marked as

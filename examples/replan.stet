@@ -1,7 +1,5 @@
 // Finds a channel for a new radio, next to one that's pinned.
-import /src/planner
-import /src/spectrum { Range }
-import /src/survey { Channel, Radio, Setting, Survey }
+import channel_planner { Channel, Radio, Range, Setting, Survey }
 
 fn main() {
   channels = [
@@ -15,6 +13,7 @@ fn main() {
     Radio { name: "lab", hears: Map.of_pairs([("hall", -52.0)]) },
   ]
 
-  plan = planner.plan(Survey { channels, forbidden: [Range { low: 2474, high: 2500 }], radios })
+  forbidden = [Range { low: 2474, high: 2500 }]
+  plan = channel_planner.plan(Survey { channels, forbidden, radios })
   for given in plan.assignments { Console.print("{given.radio}: {given.channel.setting()}") }
 }

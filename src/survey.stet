@@ -70,7 +70,7 @@ pub fn in_band(band: Str) -> Text {
 pub fn Channel.setting(self) -> Setting { Setting { channel: @number, width: @width } }
 
 // Reads a survey file. Unknown fields are refused, since a misspelled "pinned" would free a radio.
-pub fn Survey.from_json(text: [u8]) -> Survey { json.decode_strict<Survey>(text) }
+pub fn Survey.from_json(text: [u8]) -> Survey fails json.Error { json.decode_strict<Survey>(text) }
 
 spec fn has_name(radios: [Radio], name: Str) -> Bool {
   any radio in radios { radio.name == name }
@@ -105,7 +105,7 @@ pub spec fn Survey.is_valid(self) -> Bool {
 }
 
 // Fails with the survey's first mistake, if it has any.
-pub fn Survey.validate(self) {
+pub fn Survey.validate(self) fails Mistake {
   claim succeeds == @is_valid()
 
   check_channels(@channels)

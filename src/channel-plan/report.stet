@@ -1,8 +1,7 @@
 // Writes a plan for people or programs to read.
+import channel_planner { Assignment, Conflicts, Plan, Role }
 import json { Json }
 import unicode
-import ./choices { Conflicts, Role }
-import ./planner { Assignment, Plan }
 
 pub fn plan_table(plan: Plan) -> Text {
   var rows: List<List<Text>> = [

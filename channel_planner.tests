@@ -1,6 +1,6 @@
 import random
-import ./model
-import ./samples { pinned, radio, radio_on, range, survey_by_primary, survey_of }
+import ./src/model
+import ./src/samples { pinned, radio, radio_on, range, survey_by_primary, survey_of }
 
 fn Plan.channels(self) -> List<Channel> { @assignments.map(each => each.channel) }
 
@@ -63,7 +63,7 @@ test "a radio isn't given a new width for next to nothing" {
 }
 
 test "there's no plan for a broken pin or a mistaken survey" {
-  expect plan(survey_of([pinned("a", 42, 80)], [range(5249, 5300)])) fails choices.Conflicts { .. }
+  expect plan(survey_of([pinned("a", 42, 80)], [range(5249, 5300)])) fails Conflicts { .. }
   expect plan(survey_of([radio("a", [("b", -50.0)])])) fails :hears_unknown(_, _)
 }
 
@@ -71,7 +71,7 @@ test "a plan keeps the model's rules, and reports the model's interference" (see
   var rng = random.new(seed)
   survey = model.ruled_survey(edit rng, 1 + rng.below(6), 1 + rng.below(5))
   stuck = survey.radios.filter(each => model.allowed(survey, each).is_empty())
-  found = plan(survey) catch choices.Conflicts(conflicts) {
+  found = plan(survey) catch Conflicts(conflicts) {
     expect conflicts.all.map(each => each.radio) == stuck.map(each => each.name)
     return
   }
@@ -121,7 +121,7 @@ test "a small change gets the best plan that there is" (seed: Int) {
   var rng = random.new(seed)
   survey = model.ruled_survey(edit rng, 1 + rng.below(5), 1 + rng.below(4))
   best = model.best_score(survey)
-  found = plan(survey) catch choices.Conflicts(_) {
+  found = plan(survey) catch Conflicts(_) {
     expect best == -F64.infinity()
     return
   }

@@ -1,12 +1,34 @@
 // The library's entry point: `plan` takes a survey, and returns a channel and width for each radio.
+
+pub module
+
 import json { Json }
-import ./board { Board }
-import ./choices { is_clear, is_current, is_stuck, lists_stuck, may_use, must_stay, usable_by }
-import ./interference { Interferer, is_measured, is_total_of }
-import ./scoring { Problem }
-import ./search
-import ./spectrum { Range }
-import ./survey { Channel, Dbm, Radio, Survey, has_distinct_names }
+import ./src/board { Board }
+import ./src/choices { is_clear, is_current, is_stuck, lists_stuck, may_use, must_stay, usable_by }
+import ./src/interference { is_measured, is_total_of }
+import ./src/scoring { Problem }
+import ./src/search
+import ./src/spectrum
+import ./src/survey { has_distinct_names }
+
+// What a caller supplies.
+pub type Survey = survey.Survey
+pub type Radio = survey.Radio
+pub type Channel = survey.Channel
+pub type Setting = survey.Setting
+pub type Name = survey.Name
+pub type Width = survey.Width
+pub type Dbm = survey.Dbm
+pub type Range = spectrum.Range
+pub type Mhz = spectrum.Mhz
+
+// What it gets back, in a plan or in place of one.
+pub type Interferer = interference.Interferer
+pub type Mistake = survey.Mistake
+pub type Conflicts = choices.Conflicts
+pub type Conflict = choices.Conflict
+pub type Role = choices.Role
+pub type Cause = choices.Cause
 
 pub data Tuning {
   // How strongly a radio hears its own clients. Strong clients can bear more interference, so a
@@ -90,9 +112,9 @@ spec fn is_today(survey: Survey, channels: [Channel]) -> Bool {
 
 spec fn Plan.chosen(self) -> [Channel] { @assignments.map(given => given.channel) }
 
-// Fails with a `survey.Mistake` if the survey has no clear meaning, or with `choices.Conflicts` if
+// Fails with a `Mistake` if the survey has no clear meaning, or with `Conflicts` if
 // no plan could keep the rules. The same survey and tuning always give the same plan.
-pub fn plan(survey: Survey, tuning: Tuning = Tuning {}) -> Plan {
+pub fn plan(survey: Survey, tuning: Tuning = Tuning {}) -> Plan fails Mistake | Conflicts {
   claim if succeeds { result.assignments.size == survey.radios.size }
   claim if succeeds {
     every at, radio in survey.radios {
@@ -112,14 +134,14 @@ pub fn plan(survey: Survey, tuning: Tuning = Tuning {}) -> Plan {
   // conflicts.
   spec has_conflict = any radio in survey.radios { is_stuck(survey, radio) }
   claim succeeds == (survey.is_valid() and not has_conflict)
-  claim if survey.is_valid() and has_conflict { fails choices.Conflicts(_) }
-  claim if fails choices.Conflicts(conflicts) { lists_stuck(survey, survey.radios, conflicts.all) }
+  claim if survey.is_valid() and has_conflict { fails Conflicts(_) }
+  claim if fails Conflicts(conflicts) { lists_stuck(survey, survey.radios, conflicts.all) }
 
   // No pin on a forbidden frequency gets by: there's no plan, and a conflict names the radio.
   claim if survey.is_valid() {
     every radio in survey.radios {
       if is_pinned_on_a_ban(survey, radio) {
-        fails choices.Conflicts(conflicts)
+        fails Conflicts(conflicts)
           and any conflict in conflicts.all { conflict.radio == radio.name }
       }
     }

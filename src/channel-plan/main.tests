@@ -1,10 +1,10 @@
 // These tests run the real main on a simulated machine.
+import channel_planner { Plan }
 import random
 import server/scenarios { CommandResult, run_command, start_command }
-import ./model
-import ./planner { Plan }
+import ../model
 
-const office_bytes: [u8] = embed "../examples/office.json"
+const office_bytes: [u8] = embed "../../examples/office.json"
 
 fn office() -> Text { office_bytes.utf8_lossy() }
 
@@ -63,7 +63,7 @@ test "broken pins are reported, with no plan" with scenarios {
 test "--json prints the library's plan" with scenarios {
   with_tool(() => {
     printed = run_command("office.json --json").stdout
-    expect json.decode<Plan>(printed) == planner.plan(Survey.from_json(office()))
+    expect json.decode<Plan>(printed) == channel_planner.plan(Survey.from_json(office()))
 
     document = json.parse(printed)
     lab = document.at("assignments").item(1)
@@ -130,9 +130,9 @@ test "--effort and --seed each reach the search" with scenarios {
     longer = plan_crowd("--effort 3")
     expect hasty != reseeded and hasty != longer
 
-    expect hasty == planner.plan(crowd(), Tuning { effort: 1, seed: 0 })
-    expect reseeded == planner.plan(crowd(), Tuning { effort: 1, seed: -7 })
-    expect longer == planner.plan(crowd(), Tuning { effort: 3, seed: 0 })
+    expect hasty == channel_planner.plan(crowd(), Tuning { effort: 1, seed: 0 })
+    expect reseeded == channel_planner.plan(crowd(), Tuning { effort: 1, seed: -7 })
+    expect longer == channel_planner.plan(crowd(), Tuning { effort: 3, seed: 0 })
   })
 }
 

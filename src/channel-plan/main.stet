@@ -1,14 +1,12 @@
 // channel-plan [FILE]
 //
 // Reads a survey, passes it to the planner, and prints the plan or the conflicts.
+import channel_planner { Conflicts, Dbm, Mistake, Survey, Tuning }
 import cli
 import io
 import json
 import system
-import ./choices { Conflicts }
-import ./planner { Tuning }
 import ./report
-import ./survey { Dbm, Mistake, Survey }
 
 const exit_conflict = 1
 const exit_bad_input = 2
@@ -29,7 +27,7 @@ Options is cli.Cli { file as "FILE" }
 
 fn run(options: Options) -> Text {
   // The planner gets each option as it was given.
-  claim before planner.plan(_, given) {
+  claim before channel_planner.plan(_, given) {
     identical(given.client_dbm, options.client_dbm)
       and given.effort == options.effort
       and given.seed == options.seed
@@ -37,7 +35,7 @@ fn run(options: Options) -> Text {
 
   survey = Survey.from_json(io.reader_or_stdin(options.file?.path()).read_all())
   tuning = Tuning { client_dbm: options.client_dbm, effort: options.effort, seed: options.seed }
-  plan = planner.plan(survey, tuning)
+  plan = channel_planner.plan(survey, tuning)
   if options.json { report.plan_json(plan) } else { report.plan_table(plan) }
 }
 
