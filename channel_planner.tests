@@ -112,6 +112,21 @@ test "nor does a plan with pins, bans, bands and a partial change" (seed: Int) {
   for at, channel in found { expect model.allowed(survey, survey.radios[at]).has(channel) }
 }
 
+// Two channels that don't overlap, 36 and 40.
+fn narrow_survey(radios: [Radio]) -> Survey {
+  Survey { ..survey_of(radios), channels: [samples.channel(36, 20), samples.channel(40, 20)] }
+}
+
+test "new radios take the free channel, and their neighbors stay where they are" {
+  var radios = List<Radio>()
+  for at in 0..30 {
+    radios.push(radio_on("old{at}", 36, 20, [("new{at}", -50.0)]))
+    radios.push(radio("new{at}", [("old{at}", -50.0)]))
+  }
+
+  expect numbers(narrow_survey(radios)) == List.filled_by(60, at => [36, 40][at % 2])
+}
+
 test "two loud neighbors split the band" {
   radios = [radio_on("a", 36, 20, [("b", -50.0)]), radio_on("b", 40, 20, [("a", -50.0)])]
   expect numbers(survey_of(radios)).sorted() == [38, 46]
