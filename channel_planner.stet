@@ -110,6 +110,17 @@ spec fn is_today(survey: Survey, channels: [Channel]) -> Bool {
     and every at, radio in survey.radios { is_current(radio, channels[at]) }
 }
 
+// Every radio is on today's setting but one, which has none that it may keep.
+spec fn is_today_but_for(survey: Survey, newcomer: Int, channels: [Channel]) -> Bool {
+  is_lawful(survey, channels) and every at, radio in survey.radios {
+    if at == newcomer {
+      every channel in usable_by(survey, radio) { not is_current(radio, channel) }
+    } else {
+      is_current(radio, channels[at])
+    }
+  }
+}
+
 spec fn Plan.chosen(self) -> [Channel] { @assignments.map(given => given.channel) }
 
 // Fails with a `Mistake` if the survey has no clear meaning, or with `Conflicts` if
@@ -152,6 +163,15 @@ pub fn plan(survey: Survey, tuning: Tuning = Tuning {}) -> Plan fails Mistake | 
   claim if succeeds {
     every today: List<Channel> {
       if is_today(survey, today) { problem.score(result.chosen()) >= problem.score(today) }
+    }
+  }
+
+  // If just one radio needs a setting, no way of fitting it in among today's beats the plan.
+  claim if succeeds {
+    every newcomer: Int, rival: List<Channel> {
+      if is_today_but_for(survey, newcomer, rival) {
+        problem.score(result.chosen()) >= problem.score(rival)
+      }
     }
   }
 

@@ -112,6 +112,18 @@ test "nor does a plan with pins, bans, bands and a partial change" (seed: Int) {
   for at, channel in found { expect model.allowed(survey, survey.radios[at]).has(channel) }
 }
 
+test "nor does it score worse than fitting in the one radio that needs a setting" (seed: Int) {
+  var rng = random.new(seed)
+  var survey = model.open_survey(edit rng, 12, 6)
+  today = plan(survey, Tuning { effort: 20 }).channels()
+  for at, channel in today { survey.radios[at].current = channel.setting() }
+
+  // It's new, or it's on a setting that isn't listed.
+  survey.radios[rng.below(12)].current = each(none, some(Setting { channel: 99, width: 20 }))
+  found = plan(survey, Tuning { effort: 1, seed }).channels()
+  expect model.score(survey, found) >= model.score(survey, today) - model.tolerance(survey)
+}
+
 // Two channels that don't overlap, 36 and 40.
 fn narrow_survey(radios: [Radio]) -> Survey {
   Survey { ..survey_of(radios), channels: [samples.channel(36, 20), samples.channel(40, 20)] }
