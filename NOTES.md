@@ -18,7 +18,8 @@
 4. Every radio gets one channel and width, from those that I supplied.
 5. The interference reported for a radio comes from what that radio hears, and from all of it. What
    others hear of it is never averaged in or mirrored.
-6. If today's settings are allowed, the plan never scores worse than they do.
+6. If today's settings are allowed, the plan never scores worse than they do. If just one radio is
+   new or has to move, the plan never scores worse than fitting it in and leaving the rest alone.
 
 ## Other rules
 - A pin wins if `replan` names the same radio. An empty `replan` changes nothing, and just reports

@@ -81,9 +81,10 @@ with noise of -95 dBm in each 20 MHz, and maximizes the sum of the speeds' logar
 each radio that it retunes. So it won't starve one radio for a small gain elsewhere. The client
 signal is -60 dBm by default. Raise it to favor width, or lower it to favor quiet.
 
-If there are at most 200,000 possible plans, it tries them all. Otherwise it uses simulated
-annealing, which may miss the best one. With about 90 readings for each radio, replanning 1,000
-radios took 12 seconds, and 10,000 took two and a half minutes and 340 MB.
+If there are at most 200,000 possible plans, it tries them all. Otherwise it fits in the radios that
+need a new setting, and then uses simulated annealing, which may miss the best plan. With about 90
+readings for each radio, replanning 1,000 radios took 12 seconds, and 10,000 took two and a half
+minutes and 340 MB.
 
 ## What's proved, and what's tested
 
@@ -99,7 +100,8 @@ Proved of `plan`, for every survey and tuning on which it finishes without a pan
   each, with the listener's own reading. Each one's overlap and power are as described above, and
   the radio's total is the sum of those powers and nothing else.
 - If every radio has a current setting and all are allowed, the plan never scores worse than they
-  do.
+  do. If that's so of all but one radio, it never scores worse than keeping the others where they
+  are and giving that one its best channel.
 - If the plan is called the best, no plan that keeps the rules scores higher.
 
 It's also proved that the command hands `--client-dbm`, `--effort` and `--seed` to the planner just

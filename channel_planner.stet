@@ -185,10 +185,32 @@ pub fn plan(survey: Survey, tuning: Tuning = Tuning {}) -> Plan fails Mistake | 
   survey.validate()
   allowed = choices.for_each_radio(survey)
 
-  board = Board(survey.radios, allowed, tuning.client_dbm)
+  var board = Board(survey.radios, allowed, tuning.client_dbm)
   prove identical(board.problem(), problem)
   prove every today: List<Channel> {
     if is_today(survey, today) { today == board.plan }
+  }
+
+  // A radio that needs a setting starts on an arbitrary one, which nobody should move to avoid.
+  // So those radios are fitted in first, around the others.
+  to_fit = newcomers(survey.radios, allowed)
+  spec start = board.plan
+  prove every at, channel in start { problem.choices[at].has(channel) }
+  search.climb(edit board, to_fit)
+  prove every newcomer: Int, rival: List<Channel> {
+    if is_today_but_for(survey, newcomer, rival) { board.score >= problem.score(rival) }
+  } by {
+    if is_today_but_for(survey, newcomer, rival) {
+      prove problem.permits(rival)
+      prove every at in 0..rival.size { to_fit.has(at) == (at == newcomer) }
+      prove every at in 0..rival.size { at == newcomer or start[at] == rival[at] }
+      if 0 <= newcomer < rival.size {
+        prove rival == board.plan.with_item_at(newcomer, rival[newcomer])
+        prove search.is_at_best(problem, board.plan, newcomer)
+      } else {
+        prove rival == board.plan
+      }
+    }
   }
 
   found = search.find(board, tuning.effort, tuning.seed)
@@ -205,6 +227,21 @@ pub fn plan(survey: Survey, tuning: Tuning = Tuning {}) -> Plan fails Mistake | 
   }
 
   Plan { assignments: assign(survey.radios, channels), is_best: found.is_best }
+}
+
+// The radios that have no current setting among their allowed channels.
+fn newcomers(radios: [Radio], allowed: [List<Channel>]) -> List<Size> {
+  claim every at in result { at < radios.size }
+  claim every at, radio in radios {
+    result.has(at) == not allowed[at].any(channel => is_current(radio, channel))
+  }
+
+  var found = List<Size>()
+  for at, radio in radios {
+    if not allowed[at].any(channel => radio.current == channel.setting()) { found.push(at) }
+  }
+
+  found
 }
 
 fn assign(radios: [Radio], channels: [Channel]) -> List<Assignment> {

@@ -3,6 +3,7 @@
 import random
 import ./board { Board, points_per_unit }
 import ./scoring { Problem }
+import ./survey { Channel }
 
 part proofs/search
 
@@ -34,13 +35,13 @@ fn improve(take board: Board, effort: u32, seed: Int) -> List<Size> {
   claim (old board).problem().reaches(result, (old board).score)
 
   movable = movable_radios(board)
-  climb(edit board)
+  climb(edit board, movable)
   var best = board.picks(), best_score = board.score, rng = random.new(seed)
   for _ in 0..radios_to_anneal.ceil_div(movable.size) {
     invariant board.problem().scores(best, best_score) and best_score >= (old board).score
 
     anneal(edit board, movable, effort, edit rng)
-    climb(edit board)
+    climb(edit board, movable)
     if board.score > best_score { (best, best_score) = (board.picks(), board.score) }
   }
 
@@ -166,16 +167,34 @@ fn advance(edit board: Board, movable: [Size], start: [Size]) -> Bool {
   false
 }
 
-// Moves one radio at a time to its best choice, until no single move helps. The score is a whole
-// number that rises with each move, so this ends.
-fn climb(edit board: Board) {
+// No other choice for this radio would raise the plan's score.
+pub spec fn is_at_best(problem: Problem, plan: [Channel], radio: Int) -> Bool {
+  0 <= radio < plan.size == problem.choices.size and every channel in problem.choices[radio] {
+    problem.score(plan.with_item_at(radio, channel)) <= problem.score(plan)
+  }
+}
+
+// Moves these radios to their best choices, one at a time, until no single move helps. The score
+// is a whole number that rises with each move, so this ends.
+pub fn climb(edit board: Board, radios: [Size]) {
   claim identical(board.problem(), (old board).problem())
   claim board.score >= old board.score
+  claim every radio in radios { is_at_best(board.problem(), board.plan, radio) }
+  claim every at, channel in board.plan { radios.has(at) or channel == (old board).plan[at] }
 
-  movable = movable_radios(board)
   loop {
     before = board.score
-    for radio in movable { move_to_best(edit board, radio) }
+    spec plan = board.plan
+    for done, radio in radios {
+      invariant board.score >= before
+      invariant if board.score == before {
+        board.plan == plan
+          and every earlier in radios[..done] { is_at_best(board.problem(), plan, earlier) }
+      }
+
+      move_to_best(edit board, radio)
+    }
+
     if board.score == before { return }
   }
 }
@@ -183,9 +202,17 @@ fn climb(edit board: Board) {
 fn move_to_best(edit board: Board, radio: Size) {
   claim identical(board.problem(), (old board).problem())
   claim board.score >= old board.score
+  claim every at, channel in board.plan { at == radio or channel == (old board).plan[at] }
+  claim if board.score == old board.score {
+    board.plan == (old board).plan and is_at_best(board.problem(), board.plan, radio)
+  }
 
   var best = board.pick(radio), best_gain = 0
   for pick in 0..board.choice_count(radio) {
+    invariant every tried in 0..pick {
+      board.problem().score(board.plan_with(radio, tried)) - board.score <= best_gain
+    }
+
     // Gains are exact, so a move that's foretold to help can't lower the score.
     invariant best_gain == 0
       or best_gain == board.problem().score(board.plan_with(radio, best)) - board.score
