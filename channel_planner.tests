@@ -139,6 +139,23 @@ test "new radios take the free channel, and their neighbors stay where they are"
   expect numbers(narrow_survey(radios)) == List.filled_by(60, at => [36, 40][at % 2])
 }
 
+test "a swap that helps is made, and rooms that are already quiet aren't retuned with it" {
+  // Swapping a and b gets a away from the pin. Neither gains by moving alone.
+  var radios: List<Radio> = [
+    radio_on("a", 36, 20, [("b", -60.0), ("pin", -60.0)]),
+    radio_on("b", 40, 20, [("a", -60.0)]),
+    pinned("pin", 36, 20),
+  ]
+
+  for at in 0..each(50, 1000) {
+    radios.push(radio_on("left{at}", 36, 20, [("right{at}", -50.0)]))
+    radios.push(radio_on("right{at}", 40, 20, [("left{at}", -50.0)]))
+  }
+
+  found = plan(narrow_survey(radios), Tuning { effort: 200 })
+  expect found.assignments.filter(given => given.is_changed).map(given => given.radio) == ["a", "b"]
+}
+
 test "two loud neighbors split the band" {
   radios = [radio_on("a", 36, 20, [("b", -50.0)]), radio_on("b", 40, 20, [("a", -50.0)])]
   expect numbers(survey_of(radios)).sorted() == [38, 46]
