@@ -124,6 +124,29 @@ test "nor does it score worse than fitting in the one radio that needs a setting
   expect model.score(survey, found) >= model.score(survey, today) - model.tolerance(survey)
 }
 
+test "no wing of a building pays for another's gain" (seed: Int) {
+  // There are three wings of eight radios, and none hears another.
+  var rng = random.new(seed)
+  var survey = model.open_survey(edit rng, 24, 6)
+  wing_of = Map.of_pairs(List.filled_by(24, at => (survey.radios[at].name, at / 8)))
+  for edit each in survey.radios {
+    wing = wing_of.get(each.name)
+    each.hears.retain((source, _) => wing_of.get(source) == wing)
+  }
+
+  // Two are well planned already, and the third has much to gain.
+  var today = plan(survey, Tuning { effort: 20 }).channels()
+  for at in 16..24 { today[at] = survey.channels[0] }
+  for at, channel in today { survey.radios[at].current = channel.setting() }
+
+  found = plan(survey, Tuning { effort: 3, seed }).channels()
+  for first in 0..24 by 8 {
+    wing = Survey { ..survey, radios: copy survey.radios[first..first + 8] }
+    expect model.score(wing, found[first..first + 8])
+      >= model.score(wing, today[first..first + 8]) - model.tolerance(wing)
+  }
+}
+
 // Two channels that don't overlap, 36 and 40.
 fn narrow_survey(radios: [Radio]) -> Survey {
   Survey { ..survey_of(radios), channels: [samples.channel(36, 20), samples.channel(40, 20)] }
