@@ -82,7 +82,8 @@ each radio that it retunes. So it won't starve one radio for a small gain elsewh
 signal is -60 dBm by default. Raise it to favor width, or lower it to favor quiet.
 
 If there are at most 200,000 possible plans, it tries them all. Otherwise it fits in the radios that
-need a new setting, and then uses simulated annealing, which may miss the best plan. With about 90
+need a new setting, and then uses simulated annealing, which may miss the best plan. Changes in
+parts of the building that don't affect each other are kept or undone separately. With about 90
 readings for each radio, replanning 1,000 radios took 12 seconds, and 10,000 took two and a half
 minutes and 340 MB.
 
@@ -117,6 +118,7 @@ Where the proofs stop:
 
 Also only tested, mostly against a slow model:
 - That a change of at most 200,000 plans is tried in full, and how good annealing's plans are.
+- That a part of the building that's out of earshot of the rest isn't made worse for their sake.
 - That the effort and the seed affect the search, and that the same ones give the same plan.
 - That interferers are listed strongest first, and which mistake a bad survey is refused for.
 - That the planner finishes, and without a panic.

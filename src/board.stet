@@ -225,6 +225,11 @@ pub fn Board.radio_count(self) -> Size { @layout.nodes.size }
 pub fn Board.choice_count(self, radio: Size) -> Size { @layout.nodes[radio].choices.size }
 pub fn Board.pick(self, radio: Size) -> Size { @states[radio].pick }
 
+// The radios that this one hears.
+pub fn Board.sources(self, radio: Size) -> List<Size> {
+  @layout.nodes[radio].sources.map(link => link.radio)
+}
+
 pub fn Board.picks(self) -> List<Size> {
   claim @problem().has_picks(result) and @problem().plan_of(result) == @plan
   claim result == @picked()

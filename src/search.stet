@@ -1,5 +1,6 @@
 // Looks for the plan with the highest score. It only picks among each radio's allowed choices, so
 // nothing here can break a rule, and `find` never returns a worse plan than it started from.
+import graph
 import random
 import ./board { Board, points_per_unit }
 import ./scoring { Problem }
@@ -42,6 +43,8 @@ fn improve(take board: Board, effort: u32, seed: Int) -> List<Size> {
 
     anneal(edit board, movable, effort, edit rng)
     climb(edit board, movable)
+    undo_useless_changes(edit board, best)
+    climb(edit board, movable)
     if board.score > best_score { (best, best_score) = (board.picks(), board.score) }
   }
 
@@ -62,6 +65,37 @@ fn anneal(edit board: Board, movable: [Size], effort: u32, edit rng: random.Rng)
       if gain >= 0 or rng.float() < (F64(gain) / temperature).exp() { board.move(radio, pick) }
     }
   }
+}
+
+// Annealing shuffles every radio, even where there was nothing to gain. This puts back each group
+// of changes that doesn't raise the score, so that it can't ride on another's gain, or cancel it.
+fn undo_useless_changes(edit board: Board, before: [Size]) {
+  claim identical(board.problem(), (old board).problem())
+
+  after = board.picks()
+  for _, group in changed_groups(board, before) {
+    score = board.score
+    for radio in group { board.move(radio, before[radio]) }
+    if board.score >= score { continue }
+    for radio in group { board.move(radio, after[radio]) }
+  }
+}
+
+// Groups the radios that have changed, so that no radio's speed depends on more than one group.
+fn changed_groups(board: Board, before: [Size]) -> Map<Size, List<Size>> {
+  is_changed = List.filled_by(board.radio_count(), radio => board.pick(radio) != before[radio])
+  var joined = graph.UnionFind()
+  for listener in 0..is_changed.size {
+    felt = (board.sources(listener) + [listener]).filter(radio => is_changed[radio])
+    for radio in felt { _ = joined.union(felt[0], radio) }
+  }
+
+  var groups = Map<Size, List<Size>>()
+  for radio in 0..is_changed.size {
+    if is_changed[radio] { groups.get_or_insert(joined.find(radio), []).push(radio) }
+  }
+
+  groups
 }
 
 fn has_few_plans(board: Board) -> Bool {

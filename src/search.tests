@@ -41,6 +41,22 @@ test "annealing finds a floor's interference-free plan, which climbing misses" {
   expect is_quiet(survey, find(open_board(survey), 2000, 0).picks)
 }
 
+test "changes are judged together if one radio feels them both" {
+  survey = survey_of([
+    radio("a"),
+    radio("b"),
+    radio("between", [("a", -50.0), ("b", -50.0)]),
+    radio("c", [("between", -50.0)]),
+    radio("d", [("c", -50.0)]),
+  ])
+
+  var board = open_board(survey)
+  before = board.picks()
+  for at in [0, 1, 3, 4] { board.move(at, 1) }
+
+  expect changed_groups(board, before).values() == [[0, 1], [3, 4]]
+}
+
 // Radios that hear nothing, and have these numbers of choices.
 fn board_with(counts: [Size]) -> Board {
   radios = List.filled_by(counts.size, at => radio("ap{at}"))
