@@ -38,10 +38,12 @@ test ! -s out
 expect_exit 2 "$PROGRAM" missing
 expect_text err 'no such file or folder'
 
-# A plan that couldn't be written mustn't pass for a success.
+# Output that couldn't be written has its own exit code, whichever kind it is.
 if [ -c /dev/full ]; then
-  expect_exit 3 sh -c '"$0" survey.json > /dev/full' "$PROGRAM"
-  expect_text err 'the output is incomplete'
+  for arguments in survey.json 'survey.json --json' 'conflict.json --json' --help; do
+    expect_exit 3 sh -c '"$0" $1 > /dev/full' "$PROGRAM" "$arguments"
+    expect_text err 'the output is incomplete'
+  done
 fi
 
 expect_exit 0 "$PROGRAM" --help
