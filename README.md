@@ -18,7 +18,8 @@ alone. [NOTES.md](NOTES.md) has the rules, and how we read the spec where it's o
 
 With no file, it reads standard input. `--json` prints the whole plan, with every interferer, or
 the conflicts. `--client-dbm`, `--effort` and `--seed` tune the search. It exits with 0 for a plan,
-1 for conflicts, 2 for a bad survey or option, and 3 if its output couldn't be written.
+1 for conflicts, 2 for a bad survey or option, and 3 if its output couldn't be written. Like other
+commands, it ends quietly with 141 if a pipe's reader has gone.
 
 ## A survey
 

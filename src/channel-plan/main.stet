@@ -63,7 +63,11 @@ fn report_conflicts(conflicts: Conflicts, as_json: Bool) -> u8 {
 }
 
 fn main() -> u8 {
-  options = cli.read<Options>("channel-plan") catch e { return cli.report(e) }
+  options = cli.read<Options>("channel-plan", prints_help: false) catch e {
+    if e.reason is :help { return print(0, e.help.map(line => "{line}\n").join("")) }
+    return cli.report(e)
+  }
+
   output = run(options) catch failure {
     return match failure {
       Conflicts(conflicts) => report_conflicts(conflicts, options.json)
