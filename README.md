@@ -98,6 +98,7 @@ Proved of `plan`, for every survey and tuning on which it finishes without a pan
 - A survey without mistakes gets a plan if every radio has an allowed channel, and otherwise fails
   with conflicts. They name just the radios that have none, once each and in order, and the reason
   that each gives is true. So a pin on a forbidden frequency is always named.
+- A survey with a mistake always fails with a `Mistake`, whether or not it has conflicts too.
 - A radio's listed interferers are just the radios that it hears on overlapping channels, once
   each, with the listener's own reading. Each one's overlap and power are as described above, and
   the radio's total is the sum of those powers and nothing else.

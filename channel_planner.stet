@@ -142,9 +142,10 @@ pub fn plan(survey: Survey, tuning: Tuning = Tuning {}) -> Plan fails Mistake | 
   }
 
   // A valid survey gets a plan unless some radio has no allowed channel, and then it gets
-  // conflicts.
+  // conflicts. Any other survey is refused for its mistake.
   spec has_conflict = any radio in survey.radios { is_stuck(survey, radio) }
   claim succeeds == (survey.is_valid() and not has_conflict)
+  claim if not survey.is_valid() { fails Mistake(_) }
   claim if survey.is_valid() and has_conflict { fails Conflicts(_) }
   claim if fails Conflicts(conflicts) { lists_stuck(survey, survey.radios, conflicts.all) }
 

@@ -8,7 +8,7 @@ import ./survey { Channel }
 
 part proofs/search
 
-// Trying this many plans takes a few seconds even if a thousand radios hear each one that moves.
+// Trying this many plans takes up to about 20 s for each thousand radios that hear those that move.
 const max_plans_to_try = 200_000
 
 // Annealing starts hot enough to move a radio through a loud neighbor's channel, and ends at the

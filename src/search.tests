@@ -72,6 +72,21 @@ test "every plan is tried if there are at most 200,000" {
   expect not find(board_with(List.filled(64, Size(2))), 0, 0).is_best
 }
 
+test "the starting plan wins a tie" {
+  var board = board_with([3, 3])
+  board.move(1, 2)
+  expect try_all(board) == [0, 2]
+}
+
+test "annealing never does worse than climbing alone" (seed: Int) {
+  var rng = random.new(seed)
+  survey = model.open_survey(edit rng, 60, 6)
+  var climbed = open_board(survey)
+  climb(edit climbed, movable_radios(climbed))
+  expect score(survey, improve(open_board(survey), 1, seed))
+    >= score(survey, climbed.picks()) - model.tolerance(survey)
+}
+
 test "however hasty the search, moving one more radio wouldn't help" (seed: Int) {
   var rng = random.new(seed)
   survey = model.open_survey(edit rng, 12, 6)
