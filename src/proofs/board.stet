@@ -157,8 +157,6 @@ proof fn score_after_move(
     == rise_at(problem, plan, next, radio)
       + links.sum(link => rise_at(problem, plan, next, link.radio))
 
-  unfold problem.score(next)
-  unfold problem.score(plan)
   rises = range_list(0, plan.size).map(at => rise_at(problem, plan, next, at))
   prove rises.sum() == problem.score(next) - problem.score(plan)
   others = rises.with_item_at(radio, 0)
