@@ -120,6 +120,7 @@ Where the proofs stop:
 
 Also only tested, mostly against a slow model:
 - That a change of at most 200,000 plans is tried in full, and how good annealing's plans are.
+- That several new radios are fitted in without needlessly retuning their neighbors.
 - That a part of the building that's out of earshot of the rest isn't made worse for their sake.
 - That the effort and the seed affect the search, and that the same ones give the same plan.
 - That interferers are listed strongest first, and which mistake a bad survey is refused for.
