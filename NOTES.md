@@ -1,25 +1,7 @@
 # Notes
 
 ## Open questions about the spec
-1. **Does a channel that only shares an edge with a forbidden range "touch" it?** We say yes, as
-   the safer reading. So forbidding 5250 to 5350 MHz also rules out a channel that ends at 5250.
-   To keep that channel, start the range at 5250.001.
-2. **What if a radio outside the requested change is already in a forbidden range?** It can't move,
-   and a plan can't list it there. So we treat it as a broken pin: a conflict, and no plan. The
-   same goes if its setting is missing or isn't among the channels, since its range is unknown. The
-   alternative is to plan the rest with a warning, so that one stray radio can't block every change.
-3. **Which channels can a radio use?** The spec doesn't say, but a 2.4 GHz radio can't take a 5 GHz
-   channel, and channel numbers repeat between bands. So channels and radios may name a band, and a
-   radio only gets channels of its own band.
-4. **Should a channel's range be checked against its width?** We take the range as it's given. So
-   if an 80 MHz channel is mistyped as 5170 to 5190, a ban on 5200 to 5250 doesn't rule it out.
-   Refusing a range that's narrower than its width would catch that, but would also refuse a table
-   of occupied bandwidths, such as 18 MHz for a 20 MHz channel.
-5. **How much should retuning a radio cost?** We charge 1% of one radio's speed. So replanning a
-   well-planned building can retune a third of its radios to gain under 1% on average. The
-   alternative is a higher cost, or an option for it. Until then, `replan` limits what may change.
-6. **Which languages do installers call the library from?** We assume Stet. Others can run the
-   command with `--json`. The alternative is to export `plan` to Python, C or JavaScript.
+None. The owner has settled the first six, and they're among the rules.
 
 ## Rules that must always hold
 1. No radio in my plan touches a forbidden frequency, with any part of its channel.
@@ -31,8 +13,14 @@
    others hear of it is never averaged in or mirrored.
 6. If today's settings are allowed, the plan never scores worse than they do. If just one radio is
    new or has to move, the plan never scores worse than fitting it in and leaving the rest alone.
+7. No plan retunes more radios than my limit, and the limit costs me a plan only when more than that
+   many are forced.
+8. Rules 1 to 6 hold under any limit.
+9. A radio's `before` comes from today's settings and its own readings alone, and a figure that
+   can't be known is never shown.
 
 ## Other rules
+- A channel's range is taken as it's given, and isn't checked against its width.
 - A pin wins if `replan` names the same radio. An empty `replan` changes nothing, and just reports
   today's interference.
 - Pinned radios that overlap each other aren't a conflict. Their interference is reported.
@@ -45,3 +33,9 @@
 - A part of the building that's out of earshot of the rest, such as a band, is only retuned if that
   raises its own score, or if one of its radios needs a new setting.
 - The same survey and options always give the same plan.
+- A limit is written in digits alone, however many, or as `forced`. So `+3` is a bad option.
+- A limited plan is called the best within the limit just where every plan would be tried without
+  one. A larger survey's is "the best plan found", even under a limit of 0.
+- A limit may make a run up to three times as slow.
+- A comparison looks up today's setting in the radio's own band. A radio that hears one on an
+  unlisted setting has an unknown `before`, however faint that one is, and whatever its band.
