@@ -31,6 +31,8 @@ data Node {
 
 data State { pick: Size, choice: Choice, interference: i128 = 0, points: Int = 0 }
 
+fn State.is_retuned(self) -> Bool { @choice.cost > 0 }
+
 // The part of a board that no move changes.
 type Layout { client_attowatts: F64, nodes: List<Node>, problem: ProofOnly<Problem> }
   claim identical(@client_attowatts, in_attowatts(@problem.client_dbm))
@@ -41,6 +43,7 @@ pub type Board {
   layout: Layout,
   states: List<State>,
   pub readonly score: Int,
+  pub readonly retunings: Int,
   pub readonly plan: ProofOnly<List<Channel>>,  // The channel that each radio is on.
 }
   claim @states.size == @plan.size == @layout.nodes.size
@@ -48,6 +51,7 @@ pub type Board {
 
   // After any number of moves, the running score is the one that the survey gives this plan.
   claim @score == @layout.problem.score(@plan)
+  claim @retunings == @layout.problem.retunings(@plan)
 
 pub spec fn Board.problem(self) -> Problem { @layout.problem }
 pub spec fn Board.picked(self) -> [Size] { @states.map(state => state.pick) }
@@ -94,7 +98,8 @@ fn Board.scored(
     score += states[at].points
   }
 
-  Board { layout, states, score, plan }
+  retunings = states.count(state => state.is_retuned())
+  Board { layout, states, score, retunings, plan }
 }
 
 fn Layout.new(radios: [Radio], choices: [List<Channel>], client_dbm: Dbm) -> Layout {
@@ -287,6 +292,7 @@ pub fn Board.move(edit self, radio: Size, pick: Size) {
   proof listeners_are_others(problem, radio, @layout.nodes[radio])
 
   @score += after.points - before.points
+  @retunings += Int(after.is_retuned()) - Int(before.is_retuned())
   @states[radio] = after
   for done, link in @layout.nodes[radio].listeners {
     invariant @score

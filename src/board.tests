@@ -60,3 +60,15 @@ test "a faint source still counts after twenty of the loudest have come and gone
   quiet = open_board(survey_of(radios[..21] + [radio("listener", [("faint", -100.0)])]), -60.0)
   expect board.score == quiet.score and board.gain(20, 1) > 0
 }
+
+test "after any moves, the retunings are the model's" (seed: Int) {
+  var rng = random.new(seed)
+  var survey = model.open_survey(edit rng, 6, 3)
+  survey.radios[0] = radio_on("ap0", 99, 20)
+  var board = open_board(survey, -60.0)
+  for _ in 0..20 {
+    expect board.retunings
+      == model.retunings(survey, board.picks().map(pick => survey.channels[pick]))
+    board.move(rng.below(6), rng.below(3))
+  }
+}

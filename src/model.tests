@@ -15,6 +15,15 @@ pub fn is_on(radio: Radio, channel: Channel) -> Bool {
   radio.current == Setting { channel: channel.number, width: channel.width }
 }
 
+pub fn retunings(survey: Survey, plan: [Channel]) -> Int {
+  var count = 0
+  for at, radio in survey.radios {
+    if radio.current is not none and not is_on(radio, plan[at]) { count += 1 }
+  }
+
+  count
+}
+
 pub fn allowed(survey: Survey, radio: Radio) -> List<Channel> {
   is_requested = survey.replan.map(names => names.has(radio.name)) else true
   survey.channels.filter(channel => {

@@ -28,9 +28,14 @@ pub spec fn speed_points(client_attowatts: F64, width: Int, interference: Int) -
   ((F64(width) * (client_attowatts / unwanted).log1p()).ln() * 1e9).to_int() else 0
 }
 
-// Retuning costs 0.01, whether it's the channel or the width that changes.
+// A new channel or a new width is a retuning. Setting up a new radio isn't.
+pub spec fn is_retuning(radio: Radio, channel: Channel) -> Bool {
+  radio.current is not none and not is_current(radio, channel)
+}
+
+// Retuning costs 0.01.
 pub spec fn retuning_points(radio: Radio, channel: Channel) -> Int {
-  if radio.current is none or is_current(radio, channel) { 0 } else { 10_000_000 }
+  if is_retuning(radio, channel) { 10_000_000 } else { 0 }
 }
 
 // What's being solved. A plan is a list with a channel for each radio.
@@ -63,6 +68,16 @@ pub spec fn Problem.score(self, plan: [Channel]) -> Int {
   opaque
 
   range_list(0, @radios.size).sum(at => @points_at(plan, at))
+}
+
+pub spec fn Problem.is_retuned(self, plan: [Channel], at: Int) -> Bool {
+  @has_radio(plan, at) and is_retuning(@radios[at], plan[at])
+}
+
+pub spec fn Problem.retunings(self, plan: [Channel]) -> Int {
+  opaque
+
+  range_list(0, @radios.size).count(at => @is_retuned(plan, at))
 }
 
 // The search names a plan by the position of each radio's channel among its choices.
