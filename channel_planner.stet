@@ -6,6 +6,7 @@ import json { Json }
 import ./src/board { Board }
 import ./src/choices { is_clear, is_current, is_stuck, lists_stuck, may_use, must_stay, usable_by }
 import ./src/interference { is_measured, is_total_of }
+import ./src/limit
 import ./src/scoring { Problem }
 import ./src/search
 import ./src/spectrum
@@ -21,6 +22,7 @@ pub type Width = survey.Width
 pub type Dbm = survey.Dbm
 pub type Range = spectrum.Range
 pub type Mhz = spectrum.Mhz
+pub type Limit = limit.Limit
 
 // What it gets back, in a plan or in place of one.
 pub type Interferer = interference.Interferer
@@ -38,6 +40,9 @@ pub data Tuning {
   // How many random moves to try for each radio, when there are too many plans to try them all.
   effort: u32 = 2000,
   seed: Int = 0,
+
+  // How many radios may be retuned. Setting up a new radio doesn't count.
+  max_retunes: Limit? = none,
 }
 
 pub data Assignment {
@@ -50,7 +55,8 @@ pub data Assignment {
 
 pub data Plan {
   assignments: List<Assignment>,  // These are in the order of the survey's radios.
-  is_best: Bool,  // Whether every possible plan was tried, so that none scores higher.
+  // Whether every possible plan was tried, so that none within the limit scores higher.
+  is_best: Bool,
 }
 
 pub Plan is Json
@@ -185,6 +191,7 @@ pub fn plan(survey: Survey, tuning: Tuning = Tuning {}) -> Plan fails Mistake | 
 
   survey.validate()
   allowed = choices.for_each_radio(survey)
+  most = tuning.max_retunes.map(given => limit.resolve(given, survey))
 
   var board = Board(survey.radios, allowed, tuning.client_dbm)
   prove identical(board.problem(), problem)
@@ -214,7 +221,7 @@ pub fn plan(survey: Survey, tuning: Tuning = Tuning {}) -> Plan fails Mistake | 
     }
   }
 
-  found = search.find(board, tuning.effort, tuning.seed)
+  found = search.find(board, tuning.effort, tuning.seed, most)
   channels = List.filled_by(survey.radios.size, at => allowed[at][found.picks[at]])
   prove channels == problem.plan_of(found.picks)
   prove every rival: List<Channel> {

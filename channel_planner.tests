@@ -1,6 +1,6 @@
 import random
 import ./src/model
-import ./src/samples { pinned, radio, radio_on, range, survey_by_primary, survey_of }
+import ./src/samples { narrow_survey, pinned, radio, radio_on, range, survey_by_primary, survey_of }
 
 fn Plan.channels(self) -> List<Channel> { @assignments.map(each => each.channel) }
 
@@ -145,11 +145,6 @@ test "no wing of a building pays for another's gain" (seed: Int) {
     expect model.score(wing, found[first..first + 8])
       >= model.score(wing, today[first..first + 8]) - model.tolerance(wing)
   }
-}
-
-// Two channels that don't overlap, 36 and 40.
-fn narrow_survey(radios: [Radio]) -> Survey {
-  Survey { ..survey_of(radios), channels: [samples.channel(36, 20), samples.channel(40, 20)] }
 }
 
 test "new radios take the free channel, and their neighbors stay where they are" {

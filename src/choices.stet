@@ -8,7 +8,7 @@ pub table Role  | label: Str {
   free          | "being replanned"
 }
 
-// A radio that can't be given any channel without breaking a rule.
+// A radio that can't be given any channel without breaking a rule, or the limit on retunings.
 pub data Conflict { radio: Text, band: Text, role: Role, cause: Cause }
 
 pub type Cause =
@@ -16,6 +16,7 @@ pub type Cause =
   | unlisted_setting(Setting)
   | forbidden(channel: Channel, by: Range)
   | no_clear_channel
+  | over_limit(forced: Size, limit: Size)  // More retunings are forced than the limit allows.
 
 // Every conflict in a survey, in the order of its radios.
 pub data Conflicts { all: List<Conflict> }
@@ -28,6 +29,10 @@ pub Conflict is Shown {
       :forbidden(channel, by) =>
         "{channel.setting()} ({channel.range}) touches the forbidden range {by}"
       :no_clear_channel => "no channel{in_band(@band)} is clear of the forbidden ranges"
+      :over_limit(forced, limit) => {
+        verb = if forced == 1 { "is" } else { "are" }
+        "it has to be retuned: {forced} {verb} forced, and the limit is {limit}"
+      }
     }
 
     "{@radio} is {@role.label}, but {reason}"
@@ -83,6 +88,7 @@ spec fn is_true_of(survey: Survey, radio: Radio, cause: Cause) -> Bool {
       and (every channel in survey.channels {
         channel.band != radio.band or not is_clear(survey, channel.range)
       })
+    :over_limit(_, _) => false  // The limit has nothing to do with a radio that's stuck.
   }
 }
 
@@ -138,7 +144,7 @@ pub fn for_each_radio(survey: Survey) -> List<List<Channel>> {
   all
 }
 
-fn allowed_channels(survey: Survey, radio: Radio) -> List<Channel> {
+pub fn allowed_channels(survey: Survey, radio: Radio) -> List<Channel> {
   claim result == usable_by(survey, radio)
   claim every channel in result {
     survey.channels.has(channel) and may_use(survey, radio, channel)

@@ -36,6 +36,18 @@ pub fn allowed(survey: Survey, radio: Radio) -> List<Channel> {
   })
 }
 
+// The channel that a radio is on today, forbidden or not, if it's listed.
+pub fn today(survey: Survey, radio: Radio) -> Channel? {
+  survey.channels.first_where(channel => channel.band == radio.band and is_on(radio, channel))
+}
+
+pub fn is_forced(survey: Survey, radio: Radio) -> Bool {
+  is_requested = survey.replan.map(names => names.has(radio.name)) else true
+  if radio.pinned or not is_requested or radio.current is none { return false }
+  channel = today(survey, radio) else return true
+  survey.forbidden.any(ban => max(ban.low, channel.range.low) <= min(ban.high, channel.range.high))
+}
+
 pub fn interference_mw(survey: Survey, plan: [Channel], listener: Size) -> F64 {
   (own_low, own_high) = mhz(plan[listener])
   var total = 0.0
@@ -129,10 +141,16 @@ pub fn lawful_survey(edit rng: random.Rng, radio_count: Size) -> Survey {
 
 fn low_range(at: Int) -> Range { range(2400 + 10 * at, 2422 + 10 * at) }
 
-// The highest score of all the plans that begin with `chosen`.
-pub fn best_score(survey: Survey, chosen: [Channel] = []) -> F64 {
-  radio = survey.radios.get(chosen.size) else return score(survey, chosen)
+// The highest score of all the plans that begin with `chosen`, and keep the limit.
+pub fn best_score(survey: Survey, limit: Int = Int.max_value(), chosen: [Channel] = []) -> F64 {
+  radio = survey.radios.get(chosen.size) else {
+    return if retunings(survey, chosen) <= limit { score(survey, chosen) } else { -F64.infinity() }
+  }
+
   var best = -F64.infinity()
-  for channel in allowed(survey, radio) { best = max(best, best_score(survey, chosen + [channel])) }
+  for channel in allowed(survey, radio) {
+    best = max(best, best_score(survey, limit, chosen + [channel]))
+  }
+
   best
 }

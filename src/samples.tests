@@ -19,8 +19,19 @@ pub fn survey_of(radios: [Radio], forbidden: [Range] = []) -> Survey {
   Survey { channels, forbidden: copy forbidden, radios: copy radios }
 }
 
-// The same spectrum, with each wide channel named by its primary, as many installers do. So each
-// of 36, 40, 44 and 48 is listed at 20, 40 and 80 MHz.
+// Two channels that don't overlap, 36 and 40.
+pub fn narrow_survey(radios: [Radio]) -> Survey {
+  Survey { ..survey_of(radios), channels: [channel(36, 20), channel(40, 20)] }
+}
+
+// The same, and channel 44, which is forbidden.
+pub fn survey_with_ban(radios: [Radio]) -> Survey {
+  channels = [channel(36, 20), channel(40, 20), channel(44, 20)]
+  Survey { ..survey_of(radios, [range(5215, 5220)]), channels }
+}
+
+// The spectrum of `survey_of`, with each wide channel named by its primary, as many installers do.
+// So each of 36, 40, 44 and 48 is listed at 20, 40 and 80 MHz.
 pub fn survey_by_primary(radios: [Radio], forbidden: [Range] = []) -> Survey {
   var channels = List<Channel>()
   for at, number in [36, 40, 44, 48] {

@@ -6,7 +6,7 @@ import ./board { Board, points_per_unit }
 import ./scoring { Problem }
 import ./survey { Channel }
 
-part proofs/search
+part within_limit, proofs/search
 
 // Trying this many plans takes up to about 20 s for each thousand radios that hear those that move.
 const max_plans_to_try = 200_000
@@ -22,11 +22,14 @@ const radios_to_anneal = 100
 
 pub data Found { picks: List<Size>, is_best: Bool }
 
-pub fn find(take board: Board, effort: u32, seed: Int) -> Found {
+pub fn find(take board: Board, effort: u32, seed: Int, limit: Size? = none) -> Found {
   claim board.problem().reaches(result.picks, board.score)
   claim if result.is_best { board.problem().is_best(result.picks) }
 
-  if has_few_plans(board) { return Found { picks: try_all(board), is_best: true } }
+  if has_few_plans(board) { return Found { picks: try_all(board, limit), is_best: true } }
+  if limit is some(most) {
+    return Found { picks: improve_within(board, most, effort, seed), is_best: false }
+  }
 
   Found { picks: improve(board, effort, seed), is_best: false }
 }
@@ -108,8 +111,9 @@ fn has_few_plans(board: Board) -> Bool {
   true
 }
 
-// Counts through every plan like an odometer. The starting plan wins a tie.
-fn try_all(take board: Board) -> List<Size> {
+// Counts through every plan like an odometer, even those over the limit. The starting plan wins a
+// tie.
+fn try_all(take board: Board, limit: Size? = none) -> List<Size> {
   claim (old board).problem().reaches(result, (old board).score)
   claim (old board).problem().is_best(result)
 
@@ -136,7 +140,7 @@ fn try_all(take board: Board) -> List<Size> {
     }
 
     prove problem.scores(board.picked(), board.score)
-    if board.score <= best_score { continue }
+    if board.score <= best_score or (limit is some(most) and board.retunings > most) { continue }
     best_score = board.score
     save_picks(edit best, board, movable)
   }
@@ -241,6 +245,14 @@ fn move_to_best(edit board: Board, radio: Size) {
     board.plan == (old board).plan and is_at_best(board.problem(), board.plan, radio)
   }
 
+  best = best_move(board, radio)
+  if best.gain > 0 { board.move(radio, best.pick) }
+}
+
+data Move { radio: Size, pick: Size, gain: Int }
+
+// The radio's best choice, which is the one that it has if no other would raise the score.
+fn best_move(board: Board, radio: Size) -> Move {
   var best = board.pick(radio), best_gain = 0
   for pick in 0..board.choice_count(radio) {
     invariant every tried in 0..pick {
@@ -255,7 +267,7 @@ fn move_to_best(edit board: Board, radio: Size) {
     if gain > best_gain { (best, best_gain) = (pick, gain) }
   }
 
-  if best_gain > 0 { board.move(radio, best) }
+  Move { radio, pick: best, gain: best_gain }
 }
 
 spec fn are_movable(problem: Problem, movable: [Size]) -> Bool {

@@ -1,0 +1,65 @@
+// The limit on retunings, and the radios that have to be retuned whatever it is.
+import ./choices { Conflict, Conflicts, is_current, may_use, must_stay }
+import ./survey { Radio, Survey }
+
+// How many radios a plan may retune, counting those that are forced.
+pub type Limit = forced | at_most(Size)
+
+// The rules in the owner's words. The code below never calls these.
+pub spec fn is_forced(survey: Survey, radio: Radio) -> Bool {
+  radio.current is not none and not must_stay(survey, radio) and every channel in survey.channels {
+    not (is_current(radio, channel) and may_use(survey, radio, channel))
+  }
+}
+
+pub spec fn forced_radios(survey: Survey) -> [Radio] {
+  survey.radios.filter(radio => is_forced(survey, radio))
+}
+
+pub spec fn allowance(limit: Limit, survey: Survey) -> Int {
+  match limit {
+    :forced => forced_radios(survey).size
+    :at_most(count) => count
+  }
+}
+
+// There's one conflict for each forced radio, in order, and it has the right numbers.
+pub spec fn lists_forced(survey: Survey, most: Int, conflicts: [Conflict]) -> Bool {
+  forced = forced_radios(survey)
+  conflicts.size == forced.size and every at, radio in forced {
+    conflicts[at].radio == radio.name
+      and conflicts[at].band == radio.band
+      and conflicts[at].role == :free
+      and conflicts[at].cause is :over_limit(count, limit)
+      and count == forced.size
+      and limit == most
+  }
+}
+
+// Returns the number of retunings that the limit allows, or fails if more than that are forced.
+pub fn resolve(limit: Limit, survey: Survey) -> Size {
+  claim fails == (forced_radios(survey).size > allowance(limit, survey))
+  claim if fails Conflicts(found) { lists_forced(survey, allowance(limit, survey), found.all) }
+  claim if succeeds { result == allowance(limit, survey) }
+
+  forced = survey.radios.filter(radio => must_retune(survey, radio))
+  :at_most(most) = limit else return forced.size
+  if forced.size <= most { return most }
+
+  fail Conflicts {
+    all: forced.map(radio => Conflict {
+      radio: radio.name,
+      band: radio.band,
+      role: :free,
+      cause: :over_limit(forced: forced.size, limit: most),
+    }),
+  }
+}
+
+pub fn must_retune(survey: Survey, radio: Radio) -> Bool {
+  claim result == is_forced(survey, radio)
+
+  radio.current is some(setting)
+    and choices.role_of(survey, radio) == :free
+    and not choices.allowed_channels(survey, radio).any(channel => channel.setting() == setting)
+}

@@ -1,0 +1,152 @@
+// The limit on retunings, as a caller of the library sees it.
+import channel_planner { Channel, Conflicts, Limit, Plan, Radio, Setting, Survey, Tuning, plan }
+import random
+import ../src/model
+import ../src/samples { narrow_survey, pinned, radio, radio_on, range, survey_with_ban }
+
+fn within(limit: Limit) -> Tuning { Tuning { max_retunes: limit } }
+
+fn channels(found: Plan) -> List<Channel> { found.assignments.map(given => given.channel) }
+
+fn changes(survey: Survey, tuning: Tuning) -> List<Text> {
+  plan(survey, tuning).assignments
+    .filter(given => given.is_changed)
+    .map(given => "{given.radio} {given.channel.number}/{given.channel.width}")
+}
+
+fn conflicts(survey: Survey, limit: Limit) -> List<Text> {
+  _ = plan(survey, within(limit)) catch Conflicts(found) { return found.all.map(each => "{each}") }
+  []
+}
+
+test "the limit is spent on the loudest neighbors first" {
+  survey = narrow_survey([
+    radio_on("c", 36, 20, [("d", -80.0)]),
+    pinned("d", 36, 20, [("c", -80.0)]),
+    radio_on("a", 36, 20, [("b", -50.0)]),
+    pinned("b", 36, 20, [("a", -50.0)]),
+  ])
+
+  expect changes(survey, within(each(:at_most(0), :forced))).is_empty()
+  expect changes(survey, within(:at_most(1))) == ["a 40/20"]
+  expect changes(survey, within(:at_most(each(2, 9)))) == ["c 40/20", "a 40/20"]
+}
+
+test "a new width counts against the limit, and setting up a new radio doesn't" {
+  var survey = narrow_survey([radio_on("a", 36, 20)])
+  survey.channels[1] = Channel { number: 36, width: 40, range: range(5170, 5210) }
+  expect changes(survey, within(:at_most(0))).is_empty()
+  expect changes(survey, within(:at_most(1))) == ["a 36/40"]
+  expect changes(Survey { ..survey, radios: [radio("a")] }, within(:at_most(0))) == ["a 36/40"]
+}
+
+// x is on a forbidden channel, and y on an unlisted one.
+fn two_forced() -> Survey {
+  survey_with_ban([
+    radio_on("a", 36, 20, [("b", -50.0)]),
+    pinned("b", 36, 20, [("a", -50.0)]),
+    radio_on("x", 44, 20, [("b", -70.0)]),
+    radio_on("y", 99, 20, [("b", -70.0)]),
+    radio("n", [("b", -70.0)]),
+  ])
+}
+
+test "forced retunings count against the limit" {
+  needed: List<Text> = ["x 40/20", "y 40/20", "n 40/20"]
+  expect changes(two_forced(), within(each(:at_most(2), :forced))) == needed
+  expect changes(two_forced(), within(:at_most(3))) == ["a 40/20"] + needed
+}
+
+test "if more are forced than the limit allows, each is a conflict" {
+  reason = "is being replanned, but it has to be retuned"
+  expect conflicts(two_forced(), :at_most(1)) == [
+    "x {reason}: 2 are forced, and the limit is 1",
+    "y {reason}: 2 are forced, and the limit is 1",
+  ]
+  expect conflicts(narrow_survey([radio_on("a", 36, 40)]), :at_most(0))
+    == ["a {reason}: 1 is forced, and the limit is 0"]
+}
+
+test "mistakes and other conflicts come first, and alone" {
+  var survey = two_forced()
+  survey.radios[2].pinned = true
+  banned = "touches the forbidden range 5215 to 5220 MHz"
+  expect conflicts(survey, :at_most(0))
+    == ["x is pinned, but channel 44 at 20 MHz (5210 to 5230 MHz) {banned}"]
+
+  survey.radios.push(radio("a"))
+  expect plan(survey, within(:at_most(0))) fails :repeated_radio(_)
+}
+
+// Some radios are new, and some are on a setting that's unlisted or may be forbidden.
+fn upset_survey(edit rng: random.Rng, radio_count: Size) -> Survey {
+  var survey = model.lawful_survey(edit rng, radio_count)
+  for at in 0..radio_count {
+    given = survey.radios[at]
+    if model.allowed(survey, Radio { ..given, current: none }).is_empty() { continue }
+    match rng.below(6) {
+      0 => survey.radios[at].current = none
+      1 => survey.radios[at].current = Setting { channel: 77, width: 20 }
+      2 => survey.radios[at].current = survey.channels[rng.below(6)].setting()
+      else => {}
+    }
+  }
+
+  survey
+}
+
+fn forced_names(survey: Survey) -> List<Text> {
+  survey.radios.filter(each => model.is_forced(survey, each)).map(each => each.name)
+}
+
+test "a small change gets the best plan within the limit, or the forced radios" (seed: Int) {
+  var rng = random.new(seed)
+  survey = upset_survey(edit rng, 1 + rng.below(5))
+  most = rng.below(5)
+  best = model.best_score(survey, most)
+  found = plan(survey, within(:at_most(most))) catch Conflicts(refused) {
+    expect best == -F64.infinity()
+    expect refused.all.map(each => each.radio) == forced_names(survey)
+    return
+  }
+
+  expect found.is_best and model.retunings(survey, channels(found)) <= most
+  expect (model.score(survey, channels(found)) - best).abs() < model.tolerance(survey)
+}
+
+test "a large change keeps the limit and the rules, and repeats" (seed: Int) {
+  var rng = random.new(seed)
+  survey = upset_survey(edit rng, 30)
+  most = forced_names(survey).size + rng.below(6)
+  tuning = Tuning { effort: u32(rng.below(4)), seed, max_retunes: :at_most(most) }
+  found = plan(survey, tuning)
+  expect model.retunings(survey, channels(found)) <= most and found == plan(survey, tuning)
+  for at, channel in channels(found) {
+    expect model.allowed(survey, survey.radios[at]).has(channel)
+  }
+}
+
+test "a limit that the unlimited plan fits costs nothing" (seed: Int) {
+  var rng = random.new(seed)
+  survey = upset_survey(edit rng, 30)
+  tuning = Tuning { effort: u32(rng.below(4)), seed }
+  unlimited = channels(plan(survey, tuning))
+  most = model.retunings(survey, unlimited) + rng.below(2)
+  found = channels(plan(survey, Tuning { ..tuning, max_retunes: :at_most(most) }))
+  expect model.score(survey, found) >= model.score(survey, unlimited) - model.tolerance(survey)
+}
+
+test "however hasty the search, it does as well as the best single retuning" (seed: Int) {
+  var rng = random.new(seed)
+  survey = model.lawful_survey(edit rng, 16)
+  today = survey.radios.filter_map(each => model.today(survey, each))
+  tuning = Tuning { effort: u32(rng.below(2)), seed, max_retunes: :at_most(1 + rng.below(3)) }
+  score = model.score(survey, channels(plan(survey, tuning)))
+  for at, each in survey.radios {
+    for channel in model.allowed(survey, each) {
+      var rival = copy today
+      rival[at] = channel
+      expect score >= model.score(survey, rival) - model.tolerance(survey)
+    }
+  }
+}
