@@ -5,6 +5,24 @@ import ./survey { Radio, Survey }
 // How many radios a plan may retune, counting those that are forced.
 pub type Limit = forced | at_most(Size)
 
+pub Limit is Shown {
+  fn text(self) -> Text {
+    match self {
+      :forced => "forced"
+      :at_most(count) => "{count}"
+    }
+  }
+}
+
+pub Limit is FromText {
+  misfit = "must be a whole number from 0, or forced"
+
+  // No survey has more radios than a Size can count, so any larger limit means the same.
+  fn read(text: Str) -> Limit? {
+    if text == "forced" { :forced } else { :at_most(try text.bytes.parse_size_clamped()) }
+  }
+}
+
 // The rules in the owner's words. The code below never calls these.
 pub spec fn is_forced(survey: Survey, radio: Radio) -> Bool {
   radio.current is not none and not must_stay(survey, radio) and every channel in survey.channels {

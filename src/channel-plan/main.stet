@@ -1,7 +1,7 @@
 // channel-plan [FILE]
 //
 // Reads a survey, passes it to the planner, and prints the plan or the conflicts.
-import channel_planner { Conflicts, Dbm, Mistake, Survey, Tuning }
+import channel_planner { Conflicts, Dbm, Limit, Mistake, Survey, Tuning }
 import cli
 import io
 import json
@@ -17,13 +17,17 @@ const defaults = Tuning {}
 // Plans access points' channels and widths from a survey file, or from standard input.
 data Options {
   file: cli.FileOrDash?,
-  json: Bool,                             // print the plan or the conflicts as JSON
+  json: Bool,  // print the plan or the conflicts as JSON
+  max_retunes: Limit?,  // retune at most this many radios, or just those that are "forced"
   client_dbm: Dbm = defaults.client_dbm,  // clients' signal; higher favors wider channels
-  effort: u32 = defaults.effort,          // random moves to try for each radio
-  seed: Int = defaults.seed,              // another seed may find another plan
+  effort: u32 = defaults.effort,  // random moves to try for each radio
+  seed: Int = defaults.seed,  // another seed may find another plan
 }
 
-Options is cli.Cli { file as "FILE" }
+Options is cli.Cli {
+  file as "FILE"
+  max_retunes as "--max-retunes N"
+}
 
 fn run(options: Options) -> Text {
   // The planner gets each option as it was given.
@@ -31,12 +35,19 @@ fn run(options: Options) -> Text {
     identical(given.client_dbm, options.client_dbm)
       and given.effort == options.effort
       and given.seed == options.seed
+      and given.max_retunes == options.max_retunes
   }
 
   survey = Survey.from_json(io.reader_or_stdin(options.file?.path()).read_all())
-  tuning = Tuning { client_dbm: options.client_dbm, effort: options.effort, seed: options.seed }
+  tuning = Tuning {
+    client_dbm: options.client_dbm,
+    effort: options.effort,
+    seed: options.seed,
+    max_retunes: options.max_retunes,
+  }
+
   plan = channel_planner.plan(survey, tuning)
-  if options.json { report.plan_json(plan) } else { report.plan_table(plan) }
+  if options.json { report.plan_json(plan) } else { report.plan_table(plan, tuning) }
 }
 
 // Prints the message on standard error, with any control characters escaped, and returns the code.

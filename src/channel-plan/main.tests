@@ -3,6 +3,7 @@ import channel_planner { Plan }
 import random
 import server/scenarios { CommandResult, run_command, start_command }
 import ../model
+import ../samples { narrow_survey, pinned, radio, radio_on, survey_with_ban }
 
 const office_bytes: [u8] = embed "../../examples/office.json"
 
@@ -140,6 +141,58 @@ test "a plan that was searched for isn't called the best there is" with scenario
   with_tool(() => {
     table = run_command("--effort {each(0, 1)}", input: json.encode(crowd())).stdout
     expect table.ends_with(" of 30 radios. This is the best plan found.\n")
+  })
+}
+
+fn run_on(survey: Survey, arguments: Str) -> CommandResult {
+  run_command(arguments, input: json.encode(survey))
+}
+
+test "--max-retunes limits the plan, and the verdict says so" with scenarios {
+  survey = narrow_survey([
+    radio_on("c", 36, 20, [("d", -80.0)]),
+    pinned("d", 36, 20, [("c", -80.0)]),
+    radio_on("a", 36, 20, [("b", -50.0)]),
+    pinned("b", 36, 20, [("a", -50.0)]),
+  ])
+
+  limits = [("0", 0), ("forced", 0), ("1", 1), ("2", 2), ("9", 2), ("99999999999999999999", 2)]
+  with_tool(() => {
+    for (limit, changed) in limits {
+      expect run_on(survey, "--max-retunes {limit}").stdout
+        .ends_with("\nChanged {changed} of 4 radios. No plan within the limit scores higher.\n")
+    }
+
+    expect run_on(crowd(), "--max-retunes 3 --effort 1").stdout
+      .ends_with(" of 30 radios. This is the best plan found.\n")
+  })
+}
+
+test "any other limit is a bad option" with scenarios {
+  with_tool(() => {
+    for limit in ["-1", "1.5", "many", "+3", "Forced", ""] {
+      result = run_command("office.json --max-retunes={limit}")
+      expect result.exit_code == 2 and result.stdout.is_empty()
+    }
+  })
+}
+
+test "too low a limit is reported as conflicts, with no plan" with scenarios {
+  survey = survey_with_ban([radio_on("x", 44, 20), radio("n"), radio_on("y", 99, 20)])
+  reason = "is being replanned, but it has to be retuned: 2 are forced, and the limit is 1"
+  stderr = """
+    channel-plan: conflict: x {reason}
+    channel-plan: conflict: y {reason}
+    channel-plan: no plan can keep the rules
+
+    """
+
+  with_tool(() => {
+    expect run_on(survey, "--max-retunes 1") == CommandResult { exit_code: 1, stderr }
+
+    result = run_on(survey, "--max-retunes 1 --json")
+    expect result.exit_code == 1
+    expect json.parse(result.stdout).at("conflicts").item(1).at("message").text() == "y {reason}"
   })
 }
 

@@ -1,18 +1,24 @@
 // Writes a plan for people or programs to read.
-import channel_planner { Assignment, Conflicts, Plan, Role }
+import channel_planner { Assignment, Conflicts, Plan, Role, Tuning }
 import json { Json }
 import unicode
 
-pub fn plan_table(plan: Plan) -> Text {
+pub fn plan_table(plan: Plan, tuning: Tuning) -> Text {
   var rows: List<List<Text>> = [
     ["radio", "channel", "width", "status", "interference", "mostly from"],
   ]
   for given in plan.assignments { rows.push(row(given)) }
 
   changed = plan.assignments.count(given => given.is_changed)
-  quality = if plan.is_best { "No plan scores higher." } else { "This is the best plan found." }
+  quality = verdict(plan.is_best, tuning.max_retunes is not none)
   unicode.format_table(rows, [:left, :right, :right, :left, :right])
     + "\nChanged {changed} of {plan.assignments.size.with_noun("radio", "radios")}. {quality}\n"
+}
+
+table verdict(is_best: Bool, has_limit: Bool) -> Str {
+  true  | false => "No plan scores higher."
+  true  | true  => "No plan within the limit scores higher."
+  false | _     => "This is the best plan found."
 }
 
 fn row(given: Assignment) -> List<Text> {
