@@ -230,6 +230,11 @@ pub fn Board.radio_count(self) -> Size { @layout.nodes.size }
 pub fn Board.choice_count(self, radio: Size) -> Size { @layout.nodes[radio].choices.size }
 pub fn Board.pick(self, radio: Size) -> Size { @states[radio].pick }
 
+// Whether the radio is on its current setting, and has another choice.
+pub fn Board.could_be_retuned(self, radio: Size) -> Bool {
+  not @states[radio].is_retuned() and @layout.nodes[radio].choices.any(choice => choice.cost > 0)
+}
+
 // The radios that this one hears.
 pub fn Board.sources(self, radio: Size) -> List<Size> {
   @layout.nodes[radio].sources.map(link => link.radio)

@@ -1,5 +1,7 @@
 // The limit on retunings, as a caller of the library sees it.
-import channel_planner { Channel, Conflicts, Limit, Plan, Radio, Setting, Survey, Tuning, plan }
+import channel_planner {
+  Channel, Conflicts, Dbm, Limit, Plan, Radio, Setting, Survey, Tuning, plan,
+}
 import random
 import ../src/model
 import ../src/samples { narrow_survey, pinned, radio, radio_on, range, survey_with_ban }
@@ -149,4 +151,68 @@ test "however hasty the search, it does as well as the best single retuning" (se
       expect score >= model.score(survey, rival) - model.tolerance(survey)
     }
   }
+}
+
+// Pairs of radios on channel 36, in which each hears its partner this strongly.
+fn pairs(readings: [Dbm]) -> List<Radio> {
+  var radios = List<Radio>()
+  for at, dbm in readings {
+    radios.push(radio_on("a{at + 1}", 36, 20, [("b{at + 1}", dbm)]))
+    radios.push(radio_on("b{at + 1}", 36, 20, [("a{at + 1}", dbm)]))
+  }
+
+  radios
+}
+
+test "a large change spends the limit on its loudest pairs" {
+  survey = narrow_survey(pairs(List.filled_by(30, at => Dbm(F64(at) - 89.0))))
+  moved = changes(survey, Tuning { effort: each(0, 2000), max_retunes: :at_most(3) })
+  expect moved.map(change => change[1..]).sorted() == ["28 40/20", "29 40/20", "30 40/20"]
+}
+
+// a and b gain much by swapping, and each loses by moving alone.
+fn crossed() -> List<Radio> {
+  [
+    radio_on("a", 36, 20, [("b", -40.0), ("p", -60.0)]),
+    radio_on("b", 40, 20, [("a", -40.0), ("q", -60.0)]),
+    pinned("p", 36, 20),
+    pinned("q", 40, 20),
+  ]
+}
+
+test "a swap is made if the limit has room for both of its halves" {
+  expect changes(narrow_survey(crossed()), within(:at_most(1))).is_empty()
+
+  survey = narrow_survey(pairs(List.filled(each(0, 30), Dbm(-90.0))) + crossed())
+  expect changes(survey, within(:at_most(2))) == ["a 40/20", "b 36/20"]
+}
+
+test "however hasty the search, no one more move within the limit would help" (seed: Int) {
+  var rng = random.new(seed)
+  survey = upset_survey(edit rng, 16)
+  most = forced_names(survey).size + rng.below(4)
+  found = channels(plan(survey, Tuning { effort: 1, seed, max_retunes: :at_most(most) }))
+  score = model.score(survey, found)
+  for at, each in survey.radios {
+    for channel in model.allowed(survey, each) {
+      var rival = copy found
+      rival[at] = channel
+      if model.retunings(survey, rival) > most { continue }
+      expect score >= model.score(survey, rival) - model.tolerance(survey)
+    }
+  }
+}
+
+test "what's left of a limit isn't spent on rooms that are already quiet" {
+  var radios = pairs([-50.0]) + crossed()
+  for at in 0..30 {
+    radios.push(radio_on("left{at}", 36, 20, [("right{at}", -50.0)]))
+    radios.push(radio_on("right{at}", 40, 20, [("left{at}", -50.0)]))
+  }
+
+  // Parting the loud pair gains more than the swap, and leaves too little of a limit of 2 for it.
+  tuning = Tuning { effort: 200, seed: each(0..3) }
+  survey = narrow_survey(radios)
+  expect changes(survey, Tuning { ..tuning, max_retunes: :at_most(2) }).size == 1
+  expect changes(survey, Tuning { ..tuning, max_retunes: :at_most(9) }).size == 3
 }
