@@ -235,6 +235,27 @@ pub fn Board.could_be_retuned(self, radio: Size) -> Bool {
   not @states[radio].is_retuned() and @layout.nodes[radio].choices.any(choice => choice.cost > 0)
 }
 
+// Roughly how long it takes to weigh a move of this radio, counted in links visited. A listener
+// that overlaps it takes several times as long, since its speed has to be worked out again.
+pub fn Board.work_to_move(self, radio: Size) -> Int {
+  node = @layout.nodes[radio]
+  range = @states[radio].choice.range
+  felt = node.listeners.count(link => @states[link.radio].choice.range.overlap_khz(range) > 0)
+  node.sources.size + node.listeners.size + 8 * (1 + felt)
+}
+
+// The radio that this one hears best, of those that are on this pick and have as many choices. In
+// one band, that's a radio that it could trade places with.
+pub fn Board.loudest_on(self, radio: Size, pick: Size) -> Size? {
+  var loudest: Link? = none
+  for link in @layout.nodes[radio].sources {
+    if @pick(link.radio) != pick or @choice_count(link.radio) != @choice_count(radio) { continue }
+    if link.attowatts > (loudest?.attowatts else 0.0) { loudest = link }
+  }
+
+  loudest?.radio
+}
+
 // The radios that this one hears.
 pub fn Board.sources(self, radio: Size) -> List<Size> {
   @layout.nodes[radio].sources.map(link => link.radio)

@@ -6,7 +6,7 @@ import ./board { Board, points_per_unit }
 import ./scoring { Problem }
 import ./survey { Channel }
 
-part within_limit, proofs/search
+part within_limit, walk, proofs/search
 
 // Trying this many plans takes up to about 20 s for each thousand radios that hear those that move.
 const max_plans_to_try = 200_000
@@ -60,14 +60,18 @@ fn anneal(edit board: Board, movable: [Size], effort: u32, edit rng: random.Rng)
   claim identical(board.problem(), (old board).problem())
 
   for round in 0..effort {
-    progress = F64(round) / F64(effort)
-    temperature = first_temperature * (last_temperature / first_temperature).pow(progress)
+    temperature = cooled(first_temperature, round, effort)
     for radio in movable {
       pick = rng.below(board.choice_count(radio))
       gain = board.gain(radio, pick)
       if gain >= 0 or rng.float() < (F64(gain) / temperature).exp() { board.move(radio, pick) }
     }
   }
+}
+
+fn cooled(first: F64, round: u32, effort: u32) -> F64 {
+  progress = F64(round) / F64(effort)
+  first * (last_temperature / first).pow(progress)
 }
 
 // Annealing shuffles every radio, even where there was nothing to gain. This puts back each group

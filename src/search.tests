@@ -17,6 +17,14 @@ test "annealing comes within 1% of each radio's speed in the best plan" {
   expect score(survey, improve(open_board(survey), 2000, 0)) > best - 6.0 * 0.01
 }
 
+test "within a limit, it comes as close to the best plan that keeps it" {
+  var rng = random.new(each(0..10))
+  survey = model.open_survey(edit rng, 6, 6)
+  limit = Size(each(2, 4))
+  best = score(survey, try_all(open_board(survey), limit))
+  expect score(survey, improve_within(open_board(survey), limit, 200, 0)) > best - 6.0 * 0.01
+}
+
 // Each radio hears the eight around it. Four channels are just enough to keep them all apart.
 fn grid(side: Int) -> Survey {
   survey_of(List.filled_by(side * side, at => {

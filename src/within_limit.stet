@@ -35,36 +35,55 @@ fn Best.keep_if_better(edit self, board: Board, limit: Size) {
 // The board has to start with only the forced radios retuned.
 fn improve_within(take board: Board, limit: Size, effort: u32, seed: Int) -> List<Size> {
   budget = Budget(board, limit)
+  movable = movable_radios(board)
   unlimited = improve(board, effort, seed)
   var best = Best { picks: board.picks(), score: board.score }
-  make_best_move(edit board)
-  best.keep_if_better(board, limit)
-
-  move_all(edit board, unlimited)
-  if board.retunings <= limit and board.score >= best.score { return unlimited }
-
-  // Cutting the unlimited plan down keeps changes that only pay when they're made together.
-  cut_to_limit(edit board, budget)
-  polish(edit board, budget)
+  moves = helpful_moves(board, movable)
+  if moves.max_by(move => move.gain) is some(move) { board.move(move.radio, move.pick) }
   best.keep_if_better(board, limit)
 
   // Building up from today's settings suits changes that each pay alone.
-  move_all(edit board, budget.start)
-  polish(edit board, budget)
+  spend_on(edit board, budget, moves)
   best.keep_if_better(board, limit)
 
+  move_all(edit board, unlimited)
+  best.keep_if_better(board, limit)
+
+  // A limit may only make a run three times as slow, and work is a rough measure of time. So
+  // annealing gets somewhat less than it had without the limit.
+  work_per_round = movable.sum(radio => board.work_to_move(radio)) * 3 / 4
+
+  // Cutting the unlimited plan down keeps changes that only pay when they're made together.
+  cut_to_limit(edit board, budget)
+  settle(edit board, budget, movable)
+  best.keep_if_better(board, limit)
+
+  var rng = random.new(seed)
+  runs = if effort == 0 { 0 } else { radios_to_anneal.ceil_div(movable.size) }
+  for _ in 0..runs {
+    move_all(edit board, budget.start)
+    anneal_within(edit board, budget, effort, work_per_round, rng.below(Int.max_value()))
+    settle(edit board, budget, movable)
+    undo_useless_changes(edit board, budget.start)
+    best.keep_if_better(board, limit)
+  }
+
+  // Only the winner is climbed all the way, which keeps a hasty search quick.
+  move_all(edit board, best.picks)
+  climb_within(edit board, budget, movable)
+  best.keep_if_better(board, limit)
   best.picks
 }
 
-// Makes the one move that raises the score most, if any does.
-fn make_best_move(edit board: Board) {
-  var best: Move? = none
-  for radio in 0..board.radio_count() {
+// The best move of each of these radios that has one that raises the score.
+fn helpful_moves(board: Board, radios: [Size]) -> List<Move> {
+  var moves = List<Move>()
+  for radio in radios {
     move = best_move(board, radio)
-    if move.gain > (best?.gain else 0) { best = move }
+    if move.gain > 0 { moves.push(move) }
   }
 
-  if best is some(move) { board.move(move.radio, move.pick) }
+  moves
 }
 
 fn move_all(edit board: Board, picks: [Size]) {
@@ -93,43 +112,40 @@ fn cut_to_limit(edit board: Board, budget: Budget) {
   }
 }
 
-fn polish(edit board: Board, budget: Budget) {
-  climb_within(edit board, budget)
-  score = board.score
-  retunings = board.retunings
-  undo_useless_changes(edit board, budget.start)
-  if board.score != score or board.retunings != retunings { climb_within(edit board, budget) }
-}
-
-// Climbs until no single move within the limit helps.
-fn climb_within(edit board: Board, budget: Budget) {
-  movable = movable_radios(board)
+// Climbs until no single move within the limit helps, and every group of changes pays its way.
+fn climb_within(edit board: Board, budget: Budget, movable: [Size]) {
   loop {
-    before = board.score
-    for radio in movable {
-      if not budget.is_needed_by(board, radio) { move_to_best(edit board, radio) }
+    (score, retunings) = (board.score, board.retunings)
+    settle(edit board, budget, movable)
+    if board.retunings < budget.limit {
+      waiting = movable.filter(radio => budget.is_needed_by(board, radio))
+      spend_on(edit board, budget, helpful_moves(board, waiting))
     }
 
-    spend_the_rest(edit board, budget, movable)
-    if board.score == before { return }
+    if board.score == score { undo_useless_changes(edit board, budget.start) }
+    if board.score == score and board.retunings == retunings { return }
+  }
+}
+
+// Gives each radio that's changing anyway its best choice.
+fn settle(edit board: Board, budget: Budget, movable: [Size]) {
+  for radio in movable {
+    if not budget.is_needed_by(board, radio) { move_to_best(edit board, radio) }
   }
 }
 
 // Retunes the radios that gain most, while the limit lasts.
-fn spend_the_rest(edit board: Board, budget: Budget, movable: [Size]) {
-  if board.retunings >= budget.limit { return }
-
-  waiting = movable.filter(radio => budget.is_needed_by(board, radio))
-  moves = waiting.map(radio => best_move(board, radio)).filter(move => move.gain > 0)
-  var queue = Heap.of(moves, gains_more)
+fn spend_on(edit board: Board, budget: Budget, take moves: List<Move>) {
+  var queue = Heap.of(moves, gains_more), requeued = Set<Size>()
   while board.retunings < budget.limit and queue.pop(gains_more) is some(queued) {
-    // An earlier move may have taken this one's gain. It only loses its place if that's much of
-    // it, or in a crowded room every move would have the whole queue weighed again.
+    // An earlier move may have taken some of this one's gain. It only loses its place once, or in
+    // a crowded room every move would have the whole queue weighed again.
     move = best_move(board, queued.radio)
-    if move.gain > queued.gain * 3 / 4 {
-      board.move(move.radio, move.pick)
-    } else if move.gain > 0 {
+    if move.gain == 0 { continue }
+    if move.gain < queued.gain and requeued.add(move.radio) {
       queue.push(move, gains_more)
+    } else {
+      board.move(move.radio, move.pick)
     }
   }
 }

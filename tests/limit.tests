@@ -216,3 +216,43 @@ test "what's left of a limit isn't spent on rooms that are already quiet" {
   expect changes(survey, Tuning { ..tuning, max_retunes: :at_most(2) }).size == 1
   expect changes(survey, Tuning { ..tuning, max_retunes: :at_most(9) }).size == 3
 }
+
+// Cutting down keeps the swap with the higher cost to undo, and building up sees no swap at all.
+test "the better of two swaps is made, though the other's halves are harder to part" {
+  tight: List<Radio> = [
+    radio_on("c", 36, 20, [("d", -10.0), ("p", -70.0)]),
+    radio_on("d", 40, 20, [("c", -10.0), ("q", -70.0)]),
+  ]
+
+  survey = narrow_survey(pairs(List.filled(30, Dbm(-90.0))) + tight + crossed())
+  expect changes(survey, Tuning { seed: each(0..3), max_retunes: :at_most(2) })
+    == ["a 40/20", "b 36/20"]
+}
+
+test "two changes that beat a swap between them are made in its place" {
+  survey = narrow_survey(pairs(List.filled(30, Dbm(-90.0)) + [-65.0, -65.0]) + crossed())
+  moved = changes(survey, Tuning { seed: each(0..3), max_retunes: :at_most(2) })
+  expect moved.map(change => change[1..]).sorted() == ["31 40/20", "32 40/20"]
+}
+
+test "no wing of a building pays for another's gain, under any limit" (seed: Int) {
+  // There are three wings of eight radios, and none hears another. Two are well planned already.
+  var rng = random.new(seed)
+  var survey = model.open_survey(edit rng, 24, 6)
+  wing_of = Map.of_pairs(List.filled_by(24, at => (survey.radios[at].name, at / 8)))
+  for edit each in survey.radios {
+    wing = wing_of.get(each.name)
+    each.hears.retain((source, _) => wing_of.get(source) == wing)
+  }
+
+  var today = channels(plan(survey, Tuning { effort: 20 }))
+  for at in 16..24 { today[at] = survey.channels[0] }
+  for at, channel in today { survey.radios[at].current = channel.setting() }
+
+  found = channels(plan(survey, Tuning { effort: 3, seed, max_retunes: :at_most(rng.below(25)) }))
+  for first in 0..24 by 8 {
+    wing = Survey { ..survey, radios: copy survey.radios[first..first + 8] }
+    expect model.score(wing, found[first..first + 8])
+      >= model.score(wing, today[first..first + 8]) - model.tolerance(wing)
+  }
+}
