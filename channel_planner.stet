@@ -1,10 +1,12 @@
 // The library's entry point: `plan` takes a survey, and returns a channel and width for each radio.
+// `compare` also sets that plan beside today's settings.
 
 pub module
 
 import json { Json }
 import ./src/board { Board }
 import ./src/choices { is_clear, is_current, is_stuck, lists_stuck, may_use, must_stay, usable_by }
+import ./src/comparison { Today }
 import ./src/interference { is_measured, is_total_of }
 import ./src/limit
 import ./src/scoring { Problem }
@@ -31,6 +33,9 @@ pub type Conflicts = choices.Conflicts
 pub type Conflict = choices.Conflict
 pub type Role = choices.Role
 pub type Cause = choices.Cause
+pub type Change = comparison.Change
+pub type Status = comparison.Status
+pub type Before = comparison.Before
 
 pub data Tuning {
   // How strongly a radio hears its own clients. Strong clients can bear more interference, so a
@@ -57,6 +62,28 @@ pub data Plan {
   assignments: List<Assignment>,  // These are in the order of the survey's radios.
   // Whether every possible plan was tried, so that none within the limit scores higher.
   is_best: Bool,
+}
+
+// A plan, set beside today's settings.
+pub data Comparison {
+  plan: Plan,
+  changes: List<Change>,  // There's one for every radio, in the survey's order.
+}
+
+pub fn Comparison.count(self, status: Status) -> Int {
+  @changes.count(change => change.status == status)
+}
+
+pub fn Comparison.retuned(self) -> Int { @count(:forced) + @count(:chosen) }
+
+pub fn Comparison.known_speeds(self) -> Int {
+  @changes.count(change => change.speed_ratio is not none)
+}
+
+// The geometric mean of the speed ratios that are known, if any is.
+pub fn Comparison.mean_speed_ratio(self) -> F64? {
+  logs = @changes.filter_map(change => change.speed_ratio?.ln())
+  if logs.is_empty() { none } else { (logs.sum() / F64(logs.size)).exp() }
 }
 
 pub Plan is Json
@@ -235,6 +262,25 @@ pub fn plan(survey: Survey, tuning: Tuning = Tuning {}) -> Plan fails Mistake | 
   }
 
   Plan { assignments: assign(survey.radios, channels), is_best: found.is_best }
+}
+
+// Makes the same plan as `plan`, or fails as it does, and shows what the plan changes.
+pub fn compare(survey: Survey, tuning: Tuning = Tuning {}) -> Comparison fails Mistake | Conflicts {
+  found = plan(survey, tuning)
+  today = Today(survey)
+  changes = List.filled_by(survey.radios.size, at => {
+    given = found.assignments[at]
+    comparison.change_of(
+      survey,
+      today,
+      survey.radios[at],
+      given.channel,
+      given.interference_dbm,
+      tuning.client_dbm,
+    )
+  })
+
+  Comparison { plan: found, changes }
 }
 
 // The radios that have no current setting among their allowed channels.

@@ -213,7 +213,7 @@ fn add_listener(
   }
 }
 
-fn attowatts(dbm: Dbm) -> F64 {
+pub fn attowatts(dbm: F64) -> F64 {
   claim identical(result, in_attowatts(dbm))
 
   milliwatts(dbm) * attowatts_per_mw
@@ -398,8 +398,12 @@ fn Layout.listener_after(self, state: State, link: Link, from: Range, to: Range)
 fn Layout.points(self, choice: Choice, interference: i128) -> Int {
   claim result == speed_points(@client_attowatts, choice.width, interference) - choice.cost
 
-  width = F64(choice.width)
-  speed = width * (@client_attowatts / (noise_per_mhz * width + F64(interference))).log1p()
-  points = (speed.ln() * points_per_unit).to_int() else panic("a speed is positive and finite")
+  estimate = speed(@client_attowatts, choice.width, F64(interference))
+  points = (estimate.ln() * points_per_unit).to_int() else panic("a speed is positive and finite")
   points - choice.cost
+}
+
+// Shannon's formula, with both powers in attowatts.
+pub fn speed(client: F64, width: Width, interference: F64) -> F64 {
+  F64(width) * (client / (noise_per_mhz * F64(width) + interference)).log1p()
 }

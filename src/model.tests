@@ -60,12 +60,25 @@ pub fn interference_mw(survey: Survey, plan: [Channel], listener: Size) -> F64 {
   total
 }
 
+// A radio's interference today, or none if it can't be known.
+pub fn interference_today_mw(survey: Survey, listener: Radio) -> F64? {
+  var radios = [listener] + survey.radios.filter(other => {
+    other.current is not none and listener.hears.has(other.name)
+  })
+
+  var channels = List<Channel>()
+  for radio in radios { channels.push(try today(survey, radio)) }
+  interference_mw(Survey { ..survey, radios }, channels, 0)
+}
+
+pub fn speed(width: Int, interference: F64, client_dbm: F64) -> F64 {
+  F64(width) * (mw(client_dbm) / (mw(-95.0) * F64(width) / 20.0 + interference)).log1p()
+}
+
 pub fn score(survey: Survey, plan: [Channel], client_dbm: F64 = -60.0) -> F64 {
   var total = 0.0
   for at, radio in survey.radios {
-    width = F64(plan[at].width)
-    unwanted = mw(-95.0) * width / 20.0 + interference_mw(survey, plan, at)
-    total += (width * (mw(client_dbm) / unwanted).log1p()).ln()
+    total += speed(plan[at].width, interference_mw(survey, plan, at), client_dbm).ln()
     if radio.current is not none and not is_on(radio, plan[at]) { total -= 0.01 }
   }
 
@@ -134,6 +147,23 @@ pub fn lawful_survey(edit rng: random.Rng, radio_count: Size) -> Survey {
     radio = survey.radios[at]
     clear = allowed(Survey { ..survey, replan: none }, Radio { ..radio, pinned: false })
     survey.radios[at].current = clear[rng.below(clear.size)].setting()
+  }
+
+  survey
+}
+
+// The same, but some radios are new, and some are on a setting that's unlisted or may be forbidden.
+pub fn upset_survey(edit rng: random.Rng, radio_count: Size) -> Survey {
+  var survey = lawful_survey(edit rng, radio_count)
+  for at in 0..radio_count {
+    given = survey.radios[at]
+    if allowed(survey, Radio { ..given, current: none }).is_empty() { continue }
+    match rng.below(6) {
+      0 => survey.radios[at].current = none
+      1 => survey.radios[at].current = Setting { channel: 77, width: 20 }
+      2 => survey.radios[at].current = survey.channels[rng.below(6)].setting()
+      else => {}
+    }
   }
 
   survey

@@ -44,6 +44,18 @@ pub fn survey_by_primary(radios: [Radio], forbidden: [Range] = []) -> Survey {
   Survey { ..survey_of(radios, forbidden), channels }
 }
 
+// It has a radio of each kind: forced by a ban, kept, new, unlisted, and hearing an unlisted one.
+pub fn mixed_survey() -> Survey {
+  survey_with_ban([
+    radio_on("a", 44, 20, [("b", -50.0), ("p", -70.0)]),
+    radio_on("b", 44, 20, [("p", -70.0)]),
+    pinned("p", 36, 20, [("n", -70.0), ("a", -80.0)]),
+    radio("n", [("a", -60.0)]),
+    radio_on("u", 99, 20, [("p", -70.0)]),
+    pinned("k", 36, 20, [("u", -60.0)]),
+  ])
+}
+
 pub fn radio(name: Str, hears: [(Text, Dbm)] = []) -> Radio {
   Radio { name, hears: Map.of_pairs(hears) }
 }

@@ -1,7 +1,5 @@
 // The limit on retunings, as a caller of the library sees it.
-import channel_planner {
-  Channel, Conflicts, Dbm, Limit, Plan, Radio, Setting, Survey, Tuning, plan,
-}
+import channel_planner { Channel, Conflicts, Dbm, Limit, Plan, Radio, Survey, Tuning, plan }
 import random
 import ../src/model
 import ../src/samples { narrow_survey, pinned, radio, radio_on, range, survey_with_ban }
@@ -80,30 +78,13 @@ test "mistakes and other conflicts come first, and alone" {
   expect plan(survey, within(:at_most(0))) fails :repeated_radio(_)
 }
 
-// Some radios are new, and some are on a setting that's unlisted or may be forbidden.
-fn upset_survey(edit rng: random.Rng, radio_count: Size) -> Survey {
-  var survey = model.lawful_survey(edit rng, radio_count)
-  for at in 0..radio_count {
-    given = survey.radios[at]
-    if model.allowed(survey, Radio { ..given, current: none }).is_empty() { continue }
-    match rng.below(6) {
-      0 => survey.radios[at].current = none
-      1 => survey.radios[at].current = Setting { channel: 77, width: 20 }
-      2 => survey.radios[at].current = survey.channels[rng.below(6)].setting()
-      else => {}
-    }
-  }
-
-  survey
-}
-
 fn forced_names(survey: Survey) -> List<Text> {
   survey.radios.filter(each => model.is_forced(survey, each)).map(each => each.name)
 }
 
 test "a small change gets the best plan within the limit, or the forced radios" (seed: Int) {
   var rng = random.new(seed)
-  survey = upset_survey(edit rng, 1 + rng.below(5))
+  survey = model.upset_survey(edit rng, 1 + rng.below(5))
   most = rng.below(5)
   best = model.best_score(survey, most)
   found = plan(survey, within(:at_most(most))) catch Conflicts(refused) {
@@ -118,7 +99,7 @@ test "a small change gets the best plan within the limit, or the forced radios" 
 
 test "a large change keeps the limit and the rules, and repeats" (seed: Int) {
   var rng = random.new(seed)
-  survey = upset_survey(edit rng, 30)
+  survey = model.upset_survey(edit rng, 30)
   most = forced_names(survey).size + rng.below(6)
   tuning = Tuning { effort: u32(rng.below(4)), seed, max_retunes: :at_most(most) }
   found = plan(survey, tuning)
@@ -130,7 +111,7 @@ test "a large change keeps the limit and the rules, and repeats" (seed: Int) {
 
 test "a limit that the unlimited plan fits costs nothing" (seed: Int) {
   var rng = random.new(seed)
-  survey = upset_survey(edit rng, 30)
+  survey = model.upset_survey(edit rng, 30)
   tuning = Tuning { effort: u32(rng.below(4)), seed }
   unlimited = channels(plan(survey, tuning))
   most = model.retunings(survey, unlimited) + rng.below(2)
@@ -189,7 +170,7 @@ test "a swap is made if the limit has room for both of its halves" {
 
 test "however hasty the search, no one more move within the limit would help" (seed: Int) {
   var rng = random.new(seed)
-  survey = upset_survey(edit rng, 16)
+  survey = model.upset_survey(edit rng, 16)
   most = forced_names(survey).size + rng.below(4)
   found = channels(plan(survey, Tuning { effort: 1, seed, max_retunes: :at_most(most) }))
   score = model.score(survey, found)
