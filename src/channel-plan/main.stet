@@ -18,6 +18,7 @@ const defaults = Tuning {}
 data Options {
   file: cli.FileOrDash?,
   json: Bool,  // print the plan or the conflicts as JSON
+  compare: Bool,  // show each radio before and after, and what it gains
   max_retunes: Limit?,  // retune at most this many radios, or just those that are "forced"
   client_dbm: Dbm = defaults.client_dbm,  // clients' signal; higher favors wider channels
   effort: u32 = defaults.effort,  // random moves to try for each radio
@@ -44,6 +45,15 @@ fn run(options: Options) -> Text {
     effort: options.effort,
     seed: options.seed,
     max_retunes: options.max_retunes,
+  }
+
+  if options.compare {
+    found = channel_planner.compare(survey, tuning)
+    return if options.json {
+      report.comparison_json(found)
+    } else {
+      report.comparison_table(found, tuning)
+    }
   }
 
   plan = channel_planner.plan(survey, tuning)

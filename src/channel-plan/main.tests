@@ -1,9 +1,9 @@
 // These tests run the real main on a simulated machine.
-import channel_planner { Plan }
+import channel_planner { Channel, Plan }
 import random
 import server/scenarios { CommandResult, run_command, start_command }
 import ../model
-import ../samples { narrow_survey, pinned, radio, radio_on, survey_with_ban }
+import ../samples { mixed_survey, narrow_survey, pinned, radio, radio_on, range, survey_with_ban }
 
 const office_bytes: [u8] = embed "../../examples/office.json"
 
@@ -196,6 +196,84 @@ test "too low a limit is reported as conflicts, with no plan" with scenarios {
   })
 }
 
+fn mixed_table(verdict: Str) -> Text {
+  """
+    radio  status  was    now       before      after     speed
+    a      forced  44/20  36/20  -50.0 dBm  -70.0 dBm  +2413.0%
+    b      forced  44/20  40/20       none       none      0.0%
+    p      kept    36/20  36/20       none  -80.0 dBm    -43.1%
+    n      new     none   40/20    unknown       none   unknown
+    u      forced  99/20  40/20    unknown       none   unknown
+    k      kept    36/20  36/20    unknown       none   unknown
+
+    Retuned 3 of 6 radios (3 forced), and set up 1. {verdict}
+    Estimated speed: +142.7% on average, over 3 of 6 radios.
+
+    """
+}
+
+test "--compare shows each radio before and after, with or without a limit" with scenarios {
+  with_tool(() => {
+    expect run_on(mixed_survey(), "--compare --max-retunes 3")
+      == CommandResult { stdout: mixed_table("No plan within the limit scores higher.") }
+    expect run_on(mixed_survey(), "--compare")
+      == CommandResult { stdout: mixed_table("No plan scores higher.") }
+  })
+}
+
+test "--compare shows what a wider channel buys, unless the radio is new" with scenarios {
+  var survey = narrow_survey([radio_on("a", 36, 20)])
+  survey.channels[1] = Channel { number: 36, width: 40, range: range(5170, 5210) }
+  widened = """
+    radio  status  was    now    before  after   speed
+    a      chosen  36/20  36/40    none   none  +82.8%
+
+    Retuned 1 of 1 radio (0 forced), and set up 0. No plan within the limit scores higher.
+    Estimated speed: +82.8% on average, over 1 of 1 radio.
+
+    """
+
+  with_tool(() => {
+    expect run_on(survey, "--compare --max-retunes 1").stdout == widened
+
+    table = run_on(Survey { ..survey, radios: [radio("a")] }, "--compare --max-retunes 0").stdout
+    expect table.contains("none  36/40") and table.ends_with("\nEstimated speed: unknown.\n")
+  })
+}
+
+test "--compare adds to the JSON, and keeps none and unknown apart" with scenarios {
+  with_tool(() => {
+    var printed = json.parse(run_on(mixed_survey(), "--json --compare").stdout).tree()
+    comparison = printed.remove("comparison") else panic("there's no comparison")
+    expect printed == json.parse(run_on(mixed_survey(), "--json").stdout).tree()
+
+    radios = comparison.at("radios")
+    expect radios.item(1).json()
+      == `{"radio":"b","status":"forced","was":{"channel":44,"width":20},`
+        + `"now":{"channel":40,"width":20},"before_dbm":null,"after_dbm":null,"speed_ratio":1}`
+    expect radios.item(3).json()
+      == `{"radio":"n","status":"new","was":null,"now":{"channel":40,"width":20},`
+        + `"before_dbm":"unknown","after_dbm":null,"speed_ratio":"unknown"}`
+
+    found = channel_planner.compare(mixed_survey())
+    expect radios.item(0).at("before_dbm").float() == -50.0
+    expect radios.item(0).at("after_dbm").float() == -70.0
+    expect radios.item(0).at("speed_ratio").float() == found.changes[0].speed_ratio
+    expect comparison.at("mean_speed_ratio").float() == found.mean_speed_ratio()
+    expect ["retuned", "forced", "set_up", "known_speeds"].map(name => comparison.at(name).int())
+      == [3, 3, 1, 3]
+  })
+}
+
+test "--compare never changes the plan, or the conflicts" with scenarios {
+  arguments = "--effort 2 --seed 5 --client-dbm -70 {each("", "--max-retunes 4")}"
+  with_tool(() => {
+    expect plan_crowd("{arguments} --compare") == plan_crowd(arguments)
+    expect run_on(mixed_survey(), "--max-retunes 2 --compare")
+      == run_on(mixed_survey(), "--max-retunes 2")
+  })
+}
+
 test "--help gives the defaults" with scenarios {
   with_tool(() => {
     help = run_command("--help").stdout
@@ -206,7 +284,7 @@ test "--help gives the defaults" with scenarios {
 
 test "a radio's name can't send control characters to the terminal" with scenarios {
   with_tool(() => {
-    result = run_edited("lobby", `lob\u001bby`)
+    result = run_edited("lobby", `lob\u001bby`, each("", "--compare"))
     expect result.exit_code == 0 and not result.stdout.has(27)
   })
 }
