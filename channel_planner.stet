@@ -8,7 +8,7 @@ import ./src/board { Board }
 import ./src/choices { is_clear, is_current, is_stuck, lists_stuck, may_use, must_stay, usable_by }
 import ./src/comparison { Today }
 import ./src/interference { is_measured, is_total_of }
-import ./src/limit
+import ./src/limit { allowance, forced_radios, is_forced, lists_forced }
 import ./src/scoring { Problem }
 import ./src/search
 import ./src/spectrum
@@ -154,6 +154,12 @@ spec fn is_today_but_for(survey: Survey, newcomer: Int, channels: [Channel]) -> 
   }
 }
 
+// These channels retune no more radios than the tuning allows.
+spec fn keeps_limit(survey: Survey, tuning: Tuning, channels: [Channel]) -> Bool {
+  given = tuning.max_retunes else return true
+  problem_of(survey, tuning).retunings(channels) <= allowance(given, survey)
+}
+
 spec fn Plan.chosen(self) -> [Channel] { @assignments.map(given => given.channel) }
 
 // Fails with a `Mistake` if the survey has no clear meaning, or with `Conflicts` if
@@ -174,13 +180,35 @@ pub fn plan(survey: Survey, tuning: Tuning = Tuning {}) -> Plan fails Mistake | 
     }
   }
 
-  // A valid survey gets a plan unless some radio has no allowed channel, and then it gets
-  // conflicts. Any other survey is refused for its mistake.
+  claim if succeeds { keeps_limit(survey, tuning, result.chosen()) }
+
+  // A valid survey gets a plan unless some radio has no allowed channel, or more are forced than
+  // the limit allows, and then it gets conflicts. Any other survey is refused for its mistake.
   spec has_conflict = any radio in survey.radios { is_stuck(survey, radio) }
-  claim succeeds == (survey.is_valid() and not has_conflict)
+  spec is_over_limit =
+    tuning.max_retunes is some(given) and forced_radios(survey).size > allowance(given, survey)
+  claim succeeds == (survey.is_valid() and not has_conflict and not is_over_limit)
   claim if not survey.is_valid() { fails Mistake(_) }
-  claim if survey.is_valid() and has_conflict { fails Conflicts(_) }
-  claim if fails Conflicts(conflicts) { lists_stuck(survey, survey.radios, conflicts.all) }
+  claim if survey.is_valid() and (has_conflict or is_over_limit) { fails Conflicts(_) }
+  claim if fails Conflicts(conflicts) {
+    if has_conflict {
+      lists_stuck(survey, survey.radios, conflicts.all)
+    } else {
+      tuning.max_retunes is some(given)
+        and lists_forced(survey, allowance(given, survey), conflicts.all)
+    }
+  }
+
+  // The limit never costs a plan if there's any that keeps both it and the rules.
+  claim every rival: List<Channel> {
+    if survey.is_valid() and is_lawful(survey, rival) and keeps_limit(survey, tuning, rival) {
+      succeeds
+    }
+  } by {
+    if is_lawful(survey, rival) {
+      limit.forced_are_retuned(survey, problem_of(survey, tuning), rival)
+    }
+  }
 
   // No pin on a forbidden frequency gets by: there's no plan, and a conflict names the radio.
   claim if survey.is_valid() {
@@ -209,10 +237,21 @@ pub fn plan(survey: Survey, tuning: Tuning = Tuning {}) -> Plan fails Mistake | 
     }
   }
 
-  // A plan that's said to be the best scores as well as any that keeps the rules.
+  // If today's settings are allowed, a limit of 1 or more does as well as any single retuning.
+  claim if succeeds and tuning.max_retunes is some(:at_most(count)) and count >= 1 {
+    every today: List<Channel>, at: Int, channel: Channel {
+      if is_today(survey, today) and 0 <= at < today.size and problem.choices[at].has(channel) {
+        problem.score(result.chosen()) >= problem.score(today.with_item_at(at, channel))
+      }
+    }
+  }
+
+  // A plan that's said to be the best scores as well as any that keeps the rules and the limit.
   claim if succeeds and result.is_best {
     every rival: List<Channel> {
-      if is_lawful(survey, rival) { problem.score(result.chosen()) >= problem.score(rival) }
+      if is_lawful(survey, rival) and keeps_limit(survey, tuning, rival) {
+        problem.score(result.chosen()) >= problem.score(rival)
+      }
     }
   }
 
@@ -248,6 +287,12 @@ pub fn plan(survey: Survey, tuning: Tuning = Tuning {}) -> Plan fails Mistake | 
     }
   }
 
+  prove every at, radio in survey.radios {
+    is_forced(survey, radio) == scoring.is_retuning(radio, board.plan[at])
+  }
+
+  proof limit.forced_are_retuned(survey, problem, board.plan)
+  spec fitted = board.plan
   found = search.find(board, tuning.effort, tuning.seed, most)
   channels = List.filled_by(survey.radios.size, at => allowed[at][found.picks[at]])
   prove channels == problem.plan_of(found.picks)
@@ -256,9 +301,25 @@ pub fn plan(survey: Survey, tuning: Tuning = Tuning {}) -> Plan fails Mistake | 
   }
 
   prove every rival: List<Channel> {
-    if found.is_best and problem.permits(rival) { problem.score(channels) >= problem.score(rival) }
+    if found.is_best and problem.permits(rival) and problem.is_within(rival, most) {
+      problem.score(channels) >= problem.score(rival)
+    }
   } by {
-    scoring.best_beats_any_plan(problem, found.picks, rival)
+    scoring.best_beats_any_plan(problem, found.picks, most, rival)
+  }
+
+  prove every today: List<Channel>, at: Int, channel: Channel {
+    if most is some(count)
+        and count >= 1
+        and is_today(survey, today)
+        and 0 <= at < today.size
+        and problem.choices[at].has(channel) {
+      problem.score(channels) >= problem.score(today.with_item_at(at, channel))
+    }
+  } by {
+    prove today == fitted and problem.retunings(today) == 0
+    scoring.retunings_after_move(problem, today, at, channel)
+    prove problem.permits(today.with_item_at(at, channel))
   }
 
   Plan { assignments: assign(survey.radios, channels), is_best: found.is_best }

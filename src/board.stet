@@ -89,16 +89,17 @@ fn Board.scored(
   proved require every at, state in states { is_placed(layout.problem, plan, at, state) }
   claim identical(result.layout, layout) and result.plan == plan
 
-  var score = 0
+  var score = 0, retunings = 0
   for at in 0..layout.nodes.size {
     invariant score == range_list(0, at).sum(done => layout.problem.points_at(plan, done))
+    invariant retunings == range_list(0, at).count(done => layout.problem.is_retuned(plan, done))
 
     prove plan.with_item_at(at, layout.problem.choices[at][states[at].pick]) == plan
     states[at] = layout.state_on(states, at, states[at].pick, plan)
     score += states[at].points
+    retunings += Int(states[at].is_retuned())
   }
 
-  retunings = states.count(state => state.is_retuned())
   Board { layout, states, score, retunings, plan }
 }
 
@@ -305,7 +306,7 @@ pub fn Board.gain(self, radio: Size, pick: Size) -> Int {
 
 pub fn Board.move(edit self, radio: Size, pick: Size) {
   claim identical(@problem(), (old self).problem())
-  claim @plan == (old self).plan_with(radio, pick)
+  claim @plan == (old self).plan_with(radio, pick) and @retunings <= old @retunings + 1
   claim radio < @plan.size and @picked() == (old self).picked().with_item_at(radio, pick)
 
   (before, after) = (@states[radio], @layout.state_on(@states, radio, pick, @plan))
@@ -316,6 +317,8 @@ pub fn Board.move(edit self, radio: Size, pick: Size) {
   spec links = @layout.nodes[radio].listeners
   proof score_after_move(problem, plan, radio, to, links)
   proof listeners_are_others(problem, radio, @layout.nodes[radio])
+
+  proof scoring.retunings_after_move(problem, plan, radio, to)
 
   @score += after.points - before.points
   @retunings += Int(after.is_retuned()) - Int(before.is_retuned())

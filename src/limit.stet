@@ -1,6 +1,7 @@
 // The limit on retunings, and the radios that have to be retuned whatever it is.
 import ./choices { Conflict, Conflicts, is_current, may_use, must_stay }
-import ./survey { Radio, Survey }
+import ./scoring { Problem, is_retuning }
+import ./survey { Channel, Radio, Survey }
 
 // How many radios a plan may retune, counting those that are forced.
 pub type Limit = forced | at_most(Size)
@@ -80,4 +81,42 @@ pub fn must_retune(survey: Survey, radio: Radio) -> Bool {
   radio.current is some(setting)
     and choices.role_of(survey, radio) == :free
     and not choices.allowed_channels(survey, radio).any(channel => channel.setting() == setting)
+}
+
+// A plan that retunes every forced radio has at least that many retunings, and has no more if it
+// retunes no other.
+pub proof fn forced_are_retuned(survey: Survey, problem: Problem, plan: [Channel]) {
+  require identical(problem.radios, survey.radios), plan.size == survey.radios.size
+  require every at, radio in survey.radios {
+    if is_forced(survey, radio) { is_retuning(radio, plan[at]) }
+  }
+
+  claim problem.retunings(plan) >= forced_radios(survey).size
+  claim if every at, radio in survey.radios {
+    is_forced(survey, radio) == is_retuning(radio, plan[at])
+  } {
+    problem.retunings(plan) == forced_radios(survey).size
+  }
+
+  count_forced(survey, problem, plan, plan.size)
+}
+
+proof fn count_forced(survey: Survey, problem: Problem, plan: [Channel], size: Int) {
+  require identical(problem.radios, survey.radios), 0 <= size <= plan.size == survey.radios.size
+  require every at, radio in survey.radios {
+    if is_forced(survey, radio) { is_retuning(radio, plan[at]) }
+  }
+
+  spec retuned = range_list(0, size).count(at => problem.is_retuned(plan, at))
+  spec forced = survey.radios[..size].count(radio => is_forced(survey, radio))
+  claim retuned >= forced
+  claim if every at, radio in survey.radios {
+    is_forced(survey, radio) == is_retuning(radio, plan[at])
+  } {
+    retuned == forced
+  }
+
+  decreases size
+
+  if size > 0 { count_forced(survey, problem, plan, size - 1) }
 }

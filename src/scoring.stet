@@ -80,6 +80,10 @@ pub spec fn Problem.retunings(self, plan: [Channel]) -> Int {
   range_list(0, @radios.size).count(at => @is_retuned(plan, at))
 }
 
+pub spec fn Problem.is_within(self, plan: [Channel], limit: Size?) -> Bool {
+  if limit is some(most) { @retunings(plan) <= most } else { true }
+}
+
 // The search names a plan by the position of each radio's channel among its choices.
 pub spec fn Problem.has_picks(self, picks: [Size]) -> Bool {
   picks.size == @choices.size and every at, pick in picks { pick < @choices[at].size }
@@ -99,9 +103,13 @@ pub spec fn Problem.reaches(self, picks: [Size], score: Int) -> Bool {
   @has_picks(picks) and @score(@plan_of(picks)) >= score
 }
 
-pub spec fn Problem.is_best(self, picks: [Size]) -> Bool {
+pub spec fn Problem.fits(self, picks: [Size], limit: Size?) -> Bool {
+  @has_picks(picks) and @is_within(@plan_of(picks), limit)
+}
+
+pub spec fn Problem.is_best(self, picks: [Size], limit: Size?) -> Bool {
   every rival: List<Size> {
-    if @has_picks(rival) { @reaches(picks, @score(@plan_of(rival))) }
+    if @fits(rival, limit) { @reaches(picks, @score(@plan_of(rival))) }
   }
 }
 
@@ -110,12 +118,34 @@ pub spec fn Problem.permits(self, plan: [Channel]) -> Bool {
   plan.size == @choices.size and every at, channel in plan { @choices[at].has(channel) }
 }
 
-pub proof fn best_beats_any_plan(problem: Problem, picks: [Size], rival: List<Channel>) {
-  require problem.is_best(picks), problem.permits(rival)
+pub proof fn best_beats_any_plan(
+  problem: Problem,
+  picks: [Size],
+  limit: Size?,
+  rival: List<Channel>,
+) {
+  require problem.is_best(picks, limit), problem.permits(rival), problem.is_within(rival, limit)
   require every channels in problem.choices { channels.size <= 1 << 48 }
   claim problem.reaches(picks, problem.score(rival))
 
   rival_picks =
     range_list(0, rival.size).map(at => Size(problem.choices[at].find(rival[at]) else 0))
   prove problem.has_picks(rival_picks) and problem.plan_of(rival_picks) == rival
+  prove problem.fits(rival_picks, limit)
+}
+
+// A move only changes whether that one radio is retuned.
+pub proof fn retunings_after_move(problem: Problem, plan: [Channel], radio: Int, to: Channel) {
+  require problem.has_radio(plan, radio)
+
+  spec next = plan.with_item_at(radio, to)
+  claim problem.retunings(next) - Int(problem.is_retuned(next, radio))
+    == problem.retunings(plan) - Int(problem.is_retuned(plan, radio))
+
+  count_differs_at(
+    range_list(0, problem.radios.size),
+    radio,
+    at => problem.is_retuned(next, at),
+    at => problem.is_retuned(plan, at),
+  )
 }

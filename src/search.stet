@@ -23,8 +23,13 @@ const radios_to_anneal = 100
 pub data Found { picks: List<Size>, is_best: Bool }
 
 pub fn find(take board: Board, effort: u32, seed: Int, limit: Size? = none) -> Found {
+  proved require board.problem().is_within(board.plan, limit)
   claim board.problem().reaches(result.picks, board.score)
-  claim if result.is_best { board.problem().is_best(result.picks) }
+  claim board.problem().fits(result.picks, limit)
+  claim if result.is_best { board.problem().is_best(result.picks, limit) }
+  claim if not result.is_best and limit is some(most) and board.retunings < most {
+    beats_any_move(board.problem(), board.plan, result.picks)
+  }
 
   if has_few_plans(board) { return Found { picks: try_all(board, limit), is_best: true } }
   if limit is some(most) {
@@ -118,8 +123,9 @@ fn has_few_plans(board: Board) -> Bool {
 // Counts through every plan like an odometer, even those over the limit. The starting plan wins a
 // tie.
 fn try_all(take board: Board, limit: Size? = none) -> List<Size> {
+  proved require board.problem().is_within(board.plan, limit)
   claim (old board).problem().reaches(result, (old board).score)
-  claim (old board).problem().is_best(result)
+  claim (old board).problem().fits(result, limit) and (old board).problem().is_best(result, limit)
 
   movable = movable_radios(board)
   start = board.picks()
@@ -134,16 +140,19 @@ fn try_all(take board: Board, limit: Size? = none) -> List<Size> {
   while advance(edit board, movable, start) {
     invariant identical(board.problem(), (old board).problem())
     invariant board.problem().scores(best, best_score) and best_score >= (old board).score
+    invariant problem.fits(best, limit)
 
-    // Every plan has been matched or beaten, or is still to come.
+    // Every plan within the limit has been matched or beaten, or is still to come.
     invariant every rival: List<Size> {
-      if problem.has_picks(rival) {
+      if problem.fits(rival, limit) {
         problem.score(problem.plan_of(rival)) <= best_score
           or is_ahead(problem, start, rival, board.picked())
       }
     }
 
+    prove problem.plan_of(board.picked()) == board.plan
     prove problem.scores(board.picked(), board.score)
+    prove problem.fits(board.picked(), limit) == problem.is_within(board.plan, limit)
     if board.score <= best_score or (limit is some(most) and board.retunings > most) { continue }
     best_score = board.score
     save_picks(edit best, board, movable)
@@ -155,7 +164,7 @@ fn try_all(take board: Board, limit: Size? = none) -> List<Size> {
 // Only a movable radio's pick can differ, so this is quick however large the building is.
 fn save_picks(edit picks: [Size], board: Board, movable: [Size]) {
   proved require board.problem().has_picks(picks) and are_movable(board.problem(), movable)
-  claim board.problem().scores(picks, board.score)
+  claim board.problem().scores(picks, board.score) and picks == board.picked()
 
   for done, radio in movable {
     invariant board.problem().has_picks(picks)
@@ -255,8 +264,22 @@ fn move_to_best(edit board: Board, radio: Size) {
 
 data Move { radio: Size, pick: Size, gain: Int }
 
+spec fn is_foretold(board: Board, move: Move) -> Bool {
+  move.gain == 0
+    or move.gain == board.problem().score(board.plan_with(move.radio, move.pick)) - board.score
+}
+
+spec fn gains_at_most(board: Board, radio: Int, gain: Int) -> Bool {
+  0 <= radio < board.plan.size and every channel in board.problem().choices[radio] {
+    board.problem().score(board.plan.with_item_at(radio, channel)) <= board.score + gain
+  }
+}
+
 // The radio's best choice, which is the one that it has if no other would raise the score.
 fn best_move(board: Board, radio: Size) -> Move {
+  claim result.radio == radio and result.gain >= 0 and is_foretold(board, result)
+  claim gains_at_most(board, radio, result.gain)
+
   var best = board.pick(radio), best_gain = 0
   for pick in 0..board.choice_count(radio) {
     invariant every tried in 0..pick {

@@ -20,6 +20,8 @@ type Walk {
 // A round is an amount of work and not a number of steps, since a step can move any radio, and some
 // take far longer than others. The board has to be at the budget's start.
 fn anneal_within(edit board: Board, budget: Budget, effort: u32, work_per_round: Int, seed: Int) {
+  claim identical(board.problem(), (old board).problem())
+
   movable = movable_radios(board)
   needy = movable.filter(radio => not budget.is_optional[radio])
   has_spare = board.retunings < budget.limit
@@ -48,6 +50,8 @@ fn Walk.next_radio(edit self, all: [Size], needy: [Size]) -> Size {
 }
 
 fn Walk.step(edit self, edit board: Board, budget: Budget, radio: Size, temperature: F64) {
+  claim identical(board.problem(), (old board).problem())
+
   // The lowest score that this step may end on. It's the same test that `anneal` makes.
   floor = F64(board.score) + temperature * @rng.float().ln()
   var last = radio, pick = Size(@rng.below(board.choice_count(radio)))
@@ -73,6 +77,8 @@ fn Walk.step(edit self, edit board: Board, budget: Budget, radio: Size, temperat
 }
 
 fn Walk.move(edit self, edit board: Board, budget: Budget, radio: Size, pick: Size) {
+  claim identical(board.problem(), (old board).problem())
+
   @trail.push((radio, board.pick(radio)))
   @work_left -= @work[radio]
   board.move(radio, pick)

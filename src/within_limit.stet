@@ -26,21 +26,43 @@ fn Budget.is_needed_by(self, board: Board, radio: Size) -> Bool {
 
 data Best { picks: List<Size>, score: Int }
 
+spec fn Best.is_sound(self, problem: Problem, limit: Size) -> Bool {
+  problem.scores(@picks, @score) and problem.fits(@picks, limit)
+}
+
 fn Best.keep_if_better(edit self, board: Board, limit: Size) {
+  proved require @is_sound(board.problem(), limit)
+  claim @is_sound(board.problem(), limit) and @score >= old @score
+  claim if board.retunings <= limit { @score >= board.score }
+
   if board.retunings <= limit and board.score > @score {
     (@picks, @score) = (board.picks(), board.score)
   }
 }
 
+// No change to just one radio of the plan scores higher than these picks.
+pub spec fn beats_any_move(problem: Problem, plan: [Channel], picks: [Size]) -> Bool {
+  plan.size == problem.choices.size and every radio, channels in problem.choices {
+    every channel in channels {
+      problem.reaches(picks, problem.score(plan.with_item_at(radio, channel)))
+    }
+  }
+}
+
 // The board has to start with only the forced radios retuned.
 fn improve_within(take board: Board, limit: Size, effort: u32, seed: Int) -> List<Size> {
+  spec problem = (old board).problem()
+  proved require board.retunings <= limit
+  claim problem.reaches(result, (old board).score) and problem.fits(result, limit)
+  claim if (old board).retunings < limit { beats_any_move(problem, (old board).plan, result) }
+
   budget = Budget(board, limit)
   movable = movable_radios(board)
   unlimited = improve(board, effort, seed)
   var best = Best { picks: board.picks(), score: board.score }
-  moves = helpful_moves(board, movable)
-  if moves.max_by(move => move.gain) is some(move) { board.move(move.radio, move.pick) }
+  moves = make_best_move(edit board, movable)
   best.keep_if_better(board, limit)
+  spec floor = best.score
 
   // Building up from today's settings suits changes that each pay alone.
   spend_on(edit board, budget, moves)
@@ -61,6 +83,9 @@ fn improve_within(take board: Board, limit: Size, effort: u32, seed: Int) -> Lis
   var rng = random.new(seed)
   runs = if effort == 0 { 0 } else { radios_to_anneal.ceil_div(movable.size) }
   for _ in 0..runs {
+    invariant identical(board.problem(), problem)
+    invariant best.is_sound(problem, limit) and best.score >= floor
+
     move_all(edit board, budget.start)
     anneal_within(edit board, budget, effort, work_per_round, rng.below(Int.max_value()))
     settle(edit board, budget, movable)
@@ -75,10 +100,31 @@ fn improve_within(take board: Board, limit: Size, effort: u32, seed: Int) -> Lis
   best.picks
 }
 
+// Makes the one move that raises the score most, if any does. Returns the moves that it chose
+// among.
+fn make_best_move(edit board: Board, movable: [Size]) -> List<Move> {
+  proved require are_movable(board.problem(), movable)
+  claim identical(board.problem(), (old board).problem())
+  claim board.retunings <= old board.retunings + 1
+  claim every radio in 0..board.plan.size {
+    gains_at_most(old board, radio, board.score - old board.score)
+  }
+
+  moves = helpful_moves(board, movable)
+  if moves.max_by(move => move.gain) is some(move) { board.move(move.radio, move.pick) }
+  moves
+}
+
 // The best move of each of these radios that has one that raises the score.
 fn helpful_moves(board: Board, radios: [Size]) -> List<Move> {
+  claim every move in result { move.gain > 0 and is_foretold(board, move) }
+  claim every radio in radios { is_matched(board, radio, result) }
+
   var moves = List<Move>()
-  for radio in radios {
+  for done, radio in radios {
+    invariant every move in moves { move.gain > 0 and is_foretold(board, move) }
+    invariant every earlier in radios[..done] { is_matched(board, earlier, moves) }
+
     move = best_move(board, radio)
     if move.gain > 0 { moves.push(move) }
   }
@@ -86,7 +132,14 @@ fn helpful_moves(board: Board, radios: [Size]) -> List<Move> {
   moves
 }
 
+// One of these moves gains as much as any that the radio could make.
+spec fn is_matched(board: Board, radio: Int, moves: [Move]) -> Bool {
+  gains_at_most(board, radio, 0) or any move in moves { gains_at_most(board, radio, move.gain) }
+}
+
 fn move_all(edit board: Board, picks: [Size]) {
+  claim identical(board.problem(), (old board).problem())
+
   for radio, pick in picks {
     if pick != board.pick(radio) { board.move(radio, pick) }
   }
@@ -97,6 +150,8 @@ fn gains_more(a: Move, b: Move) -> Bool { a.gain > b.gain }
 // Puts back the radios whose retuning buys least. Each one changes what the others buy, so only
 // half of the excess is put back before they're weighed again.
 fn cut_to_limit(edit board: Board, budget: Budget) {
+  claim identical(board.problem(), (old board).problem())
+
   while board.retunings > budget.limit {
     var returns = List<Move>()
     for radio, pick in budget.start {
@@ -114,6 +169,8 @@ fn cut_to_limit(edit board: Board, budget: Budget) {
 
 // Climbs until no single move within the limit helps, and every group of changes pays its way.
 fn climb_within(edit board: Board, budget: Budget, movable: [Size]) {
+  claim identical(board.problem(), (old board).problem())
+
   loop {
     (score, retunings) = (board.score, board.retunings)
     settle(edit board, budget, movable)
@@ -129,6 +186,8 @@ fn climb_within(edit board: Board, budget: Budget, movable: [Size]) {
 
 // Gives each radio that's changing anyway its best choice.
 fn settle(edit board: Board, budget: Budget, movable: [Size]) {
+  claim identical(board.problem(), (old board).problem())
+
   for radio in movable {
     if not budget.is_needed_by(board, radio) { move_to_best(edit board, radio) }
   }
@@ -136,6 +195,8 @@ fn settle(edit board: Board, budget: Budget, movable: [Size]) {
 
 // Retunes the radios that gain most, while the limit lasts.
 fn spend_on(edit board: Board, budget: Budget, take moves: List<Move>) {
+  claim identical(board.problem(), (old board).problem())
+
   var queue = Heap.of(moves, gains_more), requeued = Set<Size>()
   while board.retunings < budget.limit and queue.pop(gains_more) is some(queued) {
     // An earlier move may have taken some of this one's gain. It only loses its place once, or in

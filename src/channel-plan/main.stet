@@ -30,14 +30,17 @@ Options is cli.Cli {
   max_retunes as "--max-retunes N"
 }
 
+spec fn is_as_asked(given: Tuning, options: Options) -> Bool {
+  identical(given.client_dbm, options.client_dbm)
+    and given.effort == options.effort
+    and given.seed == options.seed
+    and given.max_retunes == options.max_retunes
+}
+
 fn run(options: Options) -> Text {
   // The planner gets each option as it was given.
-  claim before channel_planner.plan(_, given) {
-    identical(given.client_dbm, options.client_dbm)
-      and given.effort == options.effort
-      and given.seed == options.seed
-      and given.max_retunes == options.max_retunes
-  }
+  claim before channel_planner.plan(_, given) { is_as_asked(given, options) }
+  claim before channel_planner.compare(_, given) { is_as_asked(given, options) }
 
   survey = Survey.from_json(io.reader_or_stdin(options.file?.path()).read_all())
   tuning = Tuning {
