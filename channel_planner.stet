@@ -6,7 +6,7 @@ pub module
 import json { Json }
 import ./src/board { Board }
 import ./src/choices { is_clear, is_current, is_stuck, lists_stuck, may_use, must_stay, usable_by }
-import ./src/comparison { Today }
+import ./src/comparison { Today, is_change_of }
 import ./src/interference { is_measured, is_total_of }
 import ./src/limit { allowance, forced_radios, is_forced, lists_forced }
 import ./src/scoring { Problem }
@@ -327,6 +327,21 @@ pub fn plan(survey: Survey, tuning: Tuning = Tuning {}) -> Plan fails Mistake | 
 
 // Makes the same plan as `plan`, or fails as it does, and shows what the plan changes.
 pub fn compare(survey: Survey, tuning: Tuning = Tuning {}) -> Comparison fails Mistake | Conflicts {
+  claim if succeeds {
+    any plan(surveyed, tuned) returned made {
+      identical((surveyed, tuned, made), (survey, tuning, result.plan))
+    }
+  }
+
+  claim if succeeds {
+    result.changes.size == result.plan.assignments.size == survey.radios.size
+      and every at, radio in survey.radios {
+        given = result.plan.assignments[at]
+        is_change_of(survey, radio, given.channel, result.changes[at])
+          and identical(result.changes[at].after_dbm, given.interference_dbm)
+      }
+  }
+
   found = plan(survey, tuning)
   today = Today(survey)
   changes = List.filled_by(survey.radios.size, at => {
