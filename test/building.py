@@ -59,12 +59,28 @@ def interference_mw(radio, ranges):
     return total
 
 
-def check(survey):
+def check_comparison(survey, plan, limit):
+    listed = {(each["band"], each["channel"], each["width"]): each["range"] for each in survey["channels"]}
+    today = {
+        radio["name"]: listed[radio["band"], radio["current"]["channel"], radio["current"]["width"]]
+        for radio in survey["radios"]
+    }
+    assert plan["comparison"]["retuned"] == sum(given["is_changed"] for given in plan["assignments"]) <= limit
+    assert len(plan["comparison"]["radios"]) == len(survey["radios"])
+    for radio, row in zip(survey["radios"], plan["comparison"]["radios"]):
+        reported = 0 if row["before_dbm"] is None else 10 ** (row["before_dbm"] / 10)
+        assert math.isclose(reported, interference_mw(radio, today)), row
+
+
+def check(survey, limit=None):
     """Returns the plan's total interference in mW, and whether it's said to be the best."""
     start = time.monotonic()
-    command = [os.environ["PROGRAM"], "--json"]
+    options = [] if limit is None else ["--compare", "--max-retunes", str(limit)]
+    command = [os.environ["PROGRAM"], "--json", *options]
     plan = json.loads(subprocess.check_output(command, input=json.dumps(survey).encode()))
-    print(f"{len(survey['replan'])} of {COUNT} radios: {time.monotonic() - start:.1f} s")
+    print(f"{len(survey['replan'])} of {COUNT} radios, limit {limit}: {time.monotonic() - start:.1f} s")
+    if limit is not None:
+        check_comparison(survey, plan, limit)
 
     ranges = {given["radio"]: given["channel"]["range"] for given in plan["assignments"]}
     requested = set(survey["replan"])
@@ -97,3 +113,7 @@ check({**survey, "replan": names[:100]})
 after, _ = check({**survey, "replan": names})
 print(f"total interference fell from {before:.2e} to {after:.2e} mW")
 assert after < before / 2
+
+limited, _ = check({**survey, "replan": names}, limit=COUNT // 5)
+print(f"retuning a fifth of the radios brought it to {limited:.2e} mW")
+assert limited < before
