@@ -21,6 +21,48 @@ the conflicts. `--client-dbm`, `--effort` and `--seed` tune the search. It exits
 1 for conflicts, 2 for a bad survey or option, and 3 if its output couldn't be written. Like other
 commands, it ends quietly with 141 if a pipe's reader has gone.
 
+### Limiting the retunings
+
+A *retuning* gives a radio that has a setting another channel or width. Setting up a *new* radio,
+which has none, isn't one. A retuning is *forced* if the radio is being replanned, and its setting
+is forbidden or isn't among its band's channels.
+
+`--max-retunes N` allows at most N retunings, forced ones included, and spends them where they raise
+the score most. `--max-retunes forced` allows just the forced ones. If more than N are forced, each
+of those radios is a conflict, and there's no plan. Mistakes and other conflicts come first, and are
+reported alone. Under a limit, `is_best` in the JSON means that no plan within it scores higher.
+
+### Before and after
+
+`--compare` shows what the plan changes, and what that buys. It never changes the plan.
+
+    $ tmp/channel-plan examples/office.json --compare --max-retunes forced
+    radio  status  was    now       before      after    speed
+    lobby  kept    36/20  36/20  -96.0 dBm  -96.0 dBm     0.0%
+    lab    forced  52/20  46/40       none       none   +82.8%
+    cafe   new     none   40/20    unknown  -86.0 dBm  unknown
+    attic  kept    42/80  42/80       none  -88.0 dBm   -12.1%
+
+    Retuned 1 of 4 radios (1 forced), and set up 1. No plan within the limit scores higher.
+    Estimated speed: +17.1% on average, over 3 of 4 radios.
+
+A radio is `kept`, `new`, `forced`, or `chosen` for any other retuning. `before` and `after` are its
+interference today and in the plan, and `speed` is the change in its estimated speed. The average is
+the geometric mean of the speed ratios that are known.
+
+Today, each radio is on its current setting, even a forbidden one, and new radios are silent. An
+unlisted setting has no known range. So `before` and `speed` are `unknown` for a new radio, a radio
+on an unlisted setting, and any radio that hears one on an unlisted setting.
+
+With `--json`, the plan gains a `comparison`, with nothing rounded. There `null` always means none,
+and a figure that can't be known is `"unknown"`.
+
+| Field | Meaning |
+|-|-|
+| `radios` | Each `radio`, with its `status`, `was`, `now`, `before_dbm`, `after_dbm` and `speed_ratio`, in which 1.125 is +12.5%. |
+| `retuned`, `forced`, `set_up` | How many radios are retuned, how many of those are forced, and how many are new. |
+| `mean_speed_ratio`, `known_speeds` | The average, and how many radios it's over. |
+
 ## A survey
 
 A survey is JSON, like [examples/office.json](examples/office.json). Frequencies and widths are in
@@ -70,6 +112,11 @@ fn main() {
 }
 ```
 
+To limit the retunings, pass `Tuning { max_retunes: :at_most(20) }` or `:forced` after the survey.
+`channel_planner.compare` takes the same arguments, and returns a `Comparison`, with the `plan` and
+a `Change` for each radio. Its methods `retuned`, `count`, `mean_speed_ratio` and `known_speeds` sum
+those up. Other languages can run the command with `--json`.
+
 ## How it chooses
 
 A radio's interference is the sum of the powers that it hears, each scaled by the share of the
@@ -88,16 +135,25 @@ parts of the building that don't affect each other are kept or undone separately
 readings for each radio, replanning 1,000 radios took 12 seconds, and 10,000 took two and a half
 minutes and 340 MB.
 
+Under a limit, a change of at most 200,000 plans gets the best within it. A larger one gets the best
+of several: making the most useful retunings one by one, the plan made without a limit (cut down if
+it doesn't fit), and annealing within the limit. That typically takes one and a half to two times as
+long. It's a longer search, so even a limit that's never reached may find a better plan than none.
+
 ## What's proved, and what's tested
 
-Proved of `plan`, for every survey and tuning on which it finishes without a panic:
+Proved of `plan`, for every survey, tuning and limit on which it finishes without a panic:
 - Each radio gets one of the supplied channels of its band, and no part of it touches a forbidden
   range.
 - A radio that's pinned or outside the change keeps its channel and width. A radio is marked as
   changed exactly when its channel or its width is new.
-- A survey without mistakes gets a plan if every radio has an allowed channel, and otherwise fails
-  with conflicts. They name just the radios that have none, once each and in order, and the reason
-  that each gives is true. So a pin on a forbidden frequency is always named.
+- No plan retunes more radios than the limit.
+- A survey without mistakes fails with conflicts if some radio has no allowed channel. They name
+  just the radios that have none, once each and in order, and the reason that each gives is true. So
+  a pin on a forbidden frequency is always named.
+- Otherwise it gets a plan, unless more retunings are forced than the limit allows. Then the
+  conflicts are just the forced radios, in order, each with the number forced and the limit. So
+  there's a plan whenever any could keep both the rules and the limit.
 - A survey with a mistake always fails with a `Mistake`, whether or not it has conflicts too.
 - A radio's listed interferers are just the radios that it hears on overlapping channels, once
   each, with the listener's own reading. Each one's overlap and power are as described above, and
@@ -105,21 +161,32 @@ Proved of `plan`, for every survey and tuning on which it finishes without a pan
 - If every radio has a current setting and all are allowed, the plan never scores worse than they
   do. If that's so of all but one radio, it never scores worse than keeping the others where they
   are and giving that one its best channel.
-- If the plan is called the best, no plan that keeps the rules scores higher.
+- If every radio has a current setting and all are allowed, a limit of 1 or more does at least as
+  well as any single retuning.
+- If the plan is called the best, no plan that keeps the rules and the limit scores higher.
 
-It's also proved that the command hands `--client-dbm`, `--effort` and `--seed` to the planner just
-as it parsed them.
+Proved of `compare`, when it returns a comparison:
+- Its plan is the one that `plan` makes, and each radio's `status`, `was`, `now` and `after` are true
+  of that plan.
+- A radio's `before` is the total of its own readings of the radios that overlap it today, and of
+  nothing else. It and the speed are unknown in just the cases above. The values of the speeds, their
+  average and the counts are only tested.
+
+It's also proved that the command hands `--max-retunes`, `--client-dbm`, `--effort` and `--seed` to
+the planner just as it parsed them.
 
 Where the proofs stop:
 - The score in them is the one in [src/scoring.stet](src/scoring.stet). It's the formula above, with
   each power cut to whole attowatts and each logarithm to billionths, and it uses only the
   listener's readings. The figures in dBm are proved to be the formulas' floating-point values.
   That both are close to the exact values is only tested.
-- They begin at a `Survey` and end at a `Plan` or its conflicts. Reading JSON and options, printing
-  and the exit codes are only tested.
+- They begin at a `Survey` and end at a `Plan`, a `Comparison` or conflicts. Reading JSON and
+  options, printing and the exit codes are only tested.
 
 Also only tested, mostly against a slow model:
 - That a change of at most 200,000 plans is tried in full, and how good annealing's plans are.
+- That a limited plan never scores worse than the one made without a limit, if that fits, and how
+  well a large change spends its limit. The time that a limit adds was only measured by hand.
 - That several new radios are fitted in without needlessly retuning their neighbors.
 - That a part of the building that's out of earshot of the rest isn't made worse for their sake.
 - That the effort and the seed affect the search, and that the same ones give the same plan.
