@@ -275,14 +275,9 @@ pub fn plan(survey: Survey, tuning: Tuning = Tuning {}) -> Plan fails Mistake | 
     if is_today_but_for(survey, newcomer, rival) { board.score >= problem.score(rival) }
   } by {
     if is_today_but_for(survey, newcomer, rival) {
-      prove problem.permits(rival)
-      prove every at in 0..rival.size { to_fit.has(at) == (at == newcomer) }
       prove every at in 0..rival.size { at == newcomer or start[at] == rival[at] }
       if 0 <= newcomer < rival.size {
         prove rival == board.plan.with_item_at(newcomer, rival[newcomer])
-        prove search.is_at_best(problem, board.plan, newcomer)
-      } else {
-        prove rival == board.plan
       }
     }
   }
@@ -319,7 +314,6 @@ pub fn plan(survey: Survey, tuning: Tuning = Tuning {}) -> Plan fails Mistake | 
   } by {
     prove today == fitted and problem.retunings(today) == 0
     scoring.retunings_after_move(problem, today, at, channel)
-    prove problem.permits(today.with_item_at(at, channel))
   }
 
   Plan { assignments: assign(survey.radios, channels), is_best: found.is_best }

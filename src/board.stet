@@ -92,7 +92,6 @@ fn Board.scored(
   var score = 0, retunings = 0
   for at in 0..layout.nodes.size {
     invariant score == range_list(0, at).sum(done => layout.problem.points_at(plan, done))
-    invariant retunings == range_list(0, at).count(done => layout.problem.is_retuned(plan, done))
 
     prove plan.with_item_at(at, layout.problem.choices[at][states[at].pick]) == plan
     states[at] = layout.state_on(states, at, states[at].pick, plan)

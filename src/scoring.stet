@@ -131,7 +131,6 @@ pub proof fn best_beats_any_plan(
   rival_picks =
     range_list(0, rival.size).map(at => Size(problem.choices[at].find(rival[at]) else 0))
   prove problem.has_picks(rival_picks) and problem.plan_of(rival_picks) == rival
-  prove problem.fits(rival_picks, limit)
 }
 
 // A move only changes whether that one radio is retuned.

@@ -138,9 +138,7 @@ fn try_all(take board: Board, limit: Size? = none) -> List<Size> {
 
   var best = copy start, best_score = board.score
   while advance(edit board, movable, start) {
-    invariant identical(board.problem(), (old board).problem())
     invariant board.problem().scores(best, best_score) and best_score >= (old board).score
-    invariant problem.fits(best, limit)
 
     // Every plan within the limit has been matched or beaten, or is still to come.
     invariant every rival: List<Size> {
@@ -151,8 +149,6 @@ fn try_all(take board: Board, limit: Size? = none) -> List<Size> {
     }
 
     prove problem.plan_of(board.picked()) == board.plan
-    prove problem.scores(board.picked(), board.score)
-    prove problem.fits(board.picked(), limit) == problem.is_within(board.plan, limit)
     if board.score <= best_score or (limit is some(most) and board.retunings > most) { continue }
     best_score = board.score
     save_picks(edit best, board, movable)
@@ -282,10 +278,6 @@ fn best_move(board: Board, radio: Size) -> Move {
 
   var best = board.pick(radio), best_gain = 0
   for pick in 0..board.choice_count(radio) {
-    invariant every tried in 0..pick {
-      board.problem().score(board.plan_with(radio, tried)) - board.score <= best_gain
-    }
-
     // Gains are exact, so a move that's foretold to help can't lower the score.
     invariant best_gain == 0
       or best_gain == board.problem().score(board.plan_with(radio, best)) - board.score

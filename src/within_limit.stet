@@ -83,7 +83,6 @@ fn improve_within(take board: Board, limit: Size, effort: u32, seed: Int) -> Lis
   var rng = random.new(seed)
   runs = if effort == 0 { 0 } else { radios_to_anneal.ceil_div(movable.size) }
   for _ in 0..runs {
-    invariant identical(board.problem(), problem)
     invariant best.is_sound(problem, limit) and best.score >= floor
 
     move_all(edit board, budget.start)
@@ -121,10 +120,7 @@ fn helpful_moves(board: Board, radios: [Size]) -> List<Move> {
   claim every radio in radios { is_matched(board, radio, result) }
 
   var moves = List<Move>()
-  for done, radio in radios {
-    invariant every move in moves { move.gain > 0 and is_foretold(board, move) }
-    invariant every earlier in radios[..done] { is_matched(board, earlier, moves) }
-
+  for radio in radios {
     move = best_move(board, radio)
     if move.gain > 0 { moves.push(move) }
   }

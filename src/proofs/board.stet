@@ -160,9 +160,7 @@ proof fn score_after_move(
   rises = range_list(0, plan.size).map(at => rise_at(problem, plan, next, at))
   prove rises.sum() == problem.score(next) - problem.score(plan)
   others = rises.with_item_at(radio, 0)
-  prove every at in 0..plan.size { others[at] == 0 or links_to(links, at) } by {
-    if at != radio { one_source_moves(problem, plan, radio, to, at) }
-  }
+  prove every at in 0..plan.size { others[at] == 0 or links_to(links, at) }
 
   sum_over_links(links, others)
   sum_same(
