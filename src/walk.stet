@@ -66,7 +66,9 @@ fn Walk.step(edit self, edit board: Board, budget: Budget, radio: Size, temperat
   if F64(board.score + board.gain(last, pick)) >= floor {
     @move(edit board, budget, last, pick)
     while board.retunings > budget.limit {
+      // Putting back one of this step's own radios would waste the step.
       other = @chosen.key_at(@rng.below(@chosen.size))
+      if @chosen.size > 2 and (other == radio or other == last) { continue }
       @move(edit board, budget, other, budget.start[other])
     }
 
