@@ -75,7 +75,7 @@ def check_comparison(survey, plan, limit):
 def check(survey, limit=None):
     """Returns the plan's total interference in mW, and whether it's said to be the best."""
     start = time.monotonic()
-    options = [] if limit is None else ["--compare", "--max-retunes", str(limit)]
+    options = [] if limit is None else ["--compare", "--max-retunes", str(limit), "--effort", "400"]
     command = [os.environ["PROGRAM"], "--json", *options]
     plan = json.loads(subprocess.check_output(command, input=json.dumps(survey).encode()))
     print(f"{len(survey['replan'])} of {COUNT} radios, limit {limit}: {time.monotonic() - start:.1f} s")
