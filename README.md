@@ -166,11 +166,11 @@ Proved of `plan`, for every survey, tuning and limit on which it finishes withou
 - If the plan is called the best, no plan that keeps the rules and the limit scores higher.
 
 Proved of `compare`, when it returns a comparison:
-- Its plan is the one that `plan` makes, and each radio's `status`, `was`, `now` and `after` are true
-  of that plan.
+- Its plan is the one that `plan` makes, and each radio's `status`, `was`, `now` and `after` are
+  true of that plan.
 - A radio's `before` is the total of its own readings of the radios that overlap it today, and of
-  nothing else. It and the speed are unknown in just the cases above. The values of the speeds, their
-  average and the counts are only tested.
+  nothing else. It and the speed are unknown in just the cases above. The values of the speeds,
+  their average and the counts are only tested.
 
 It's also proved that the command hands `--max-retunes`, `--client-dbm`, `--effort` and `--seed` to
 the planner just as it parsed them.
