@@ -1,7 +1,11 @@
 # Notes
 
 ## Open questions about the spec
-None. The owner has settled the first six, and they're among the rules.
+- Should a radio that's pinned or outside the change be a conflict if it's wider than the cap? The
+  cap's ticket retunes any radio that's too wide, but rule 2 says that these never change. For now
+  it keeps its setting and isn't a conflict, since the planner didn't choose that channel, and the
+  ticket only names a conflict for a radio that's being replanned. So a capped plan can list a
+  wider channel, as `kept`.
 
 ## Rules that must always hold
 1. No radio in my plan touches a forbidden frequency, with any part of its channel.
@@ -18,6 +22,7 @@ None. The owner has settled the first six, and they're among the rules.
 8. Rules 1 to 6 hold under any limit.
 9. A radio's `before` comes from today's settings and its own readings alone, and a figure that
    can't be known is never shown.
+10. The planner never chooses a channel wider than my cap.
 
 ## Other rules
 - A channel's range is taken as it's given, and isn't checked against its width.
@@ -39,3 +44,8 @@ None. The owner has settled the first six, and they're among the rules.
 - A limit may make a run up to three times as slow.
 - A comparison looks up today's setting in the radio's own band. A radio that hears one on an
   unlisted setting has an unknown `before`, however faint that one is, and whatever its band.
+- A cap only applies to the radios that are being replanned. Such a radio's setting isn't allowed
+  (rule 6) if it's too wide, and its retuning is forced, so it counts against a limit (rule 7).
+- A cap is written in digits alone, however many. So `+40` is a bad option, and `040` is 40.
+- A radio whose band has no clear channel of any width gets that conflict, and not the cap's.
+- A setting that's too wide is still listed, so a comparison knows its `before`.
