@@ -48,6 +48,10 @@ pub data Tuning {
 
   // How many radios may be retuned. Setting up a new radio doesn't count.
   max_retunes: Limit? = none,
+
+  // The widest channel that may be chosen, in MHz. A radio that's pinned or outside the change
+  // keeps its setting, however wide that is.
+  max_width: Width? = none,
 }
 
 pub data Assignment {
@@ -60,7 +64,7 @@ pub data Assignment {
 
 pub data Plan {
   assignments: List<Assignment>,  // These are in the order of the survey's radios.
-  // Whether every possible plan was tried, so that none within the limit scores higher.
+  // Whether every possible plan was tried, so that none within the limit and the cap scores higher.
   is_best: Bool,
 }
 
@@ -126,28 +130,28 @@ spec fn is_pinned_on_a_ban(survey: Survey, radio: Radio) -> Bool {
 spec fn problem_of(survey: Survey, tuning: Tuning) -> Problem {
   Problem {
     radios: survey.radios,
-    choices: survey.radios.map(radio => usable_by(survey, radio)),
+    choices: survey.radios.map(radio => usable_by(survey, tuning.max_width, radio)),
     client_dbm: tuning.client_dbm,
   }
 }
 
 // These channels, one for each radio, keep every rule.
-spec fn is_lawful(survey: Survey, channels: [Channel]) -> Bool {
+spec fn is_lawful(survey: Survey, cap: Width?, channels: [Channel]) -> Bool {
   channels.size == survey.radios.size and every at, radio in survey.radios {
-    survey.channels.has(channels[at]) and may_use(survey, radio, channels[at])
+    survey.channels.has(channels[at]) and may_use(survey, cap, radio, channels[at])
   }
 }
 
-spec fn is_today(survey: Survey, channels: [Channel]) -> Bool {
-  is_lawful(survey, channels)
+spec fn is_today(survey: Survey, cap: Width?, channels: [Channel]) -> Bool {
+  is_lawful(survey, cap, channels)
     and every at, radio in survey.radios { is_current(radio, channels[at]) }
 }
 
 // Every radio is on today's setting but one, which has none that it may keep.
-spec fn is_today_but_for(survey: Survey, newcomer: Int, channels: [Channel]) -> Bool {
-  is_lawful(survey, channels) and every at, radio in survey.radios {
+spec fn is_today_but_for(survey: Survey, cap: Width?, newcomer: Int, channels: [Channel]) -> Bool {
+  is_lawful(survey, cap, channels) and every at, radio in survey.radios {
     if at == newcomer {
-      every channel in usable_by(survey, radio) { not is_current(radio, channel) }
+      every channel in usable_by(survey, cap, radio) { not is_current(radio, channel) }
     } else {
       is_current(radio, channels[at])
     }
@@ -157,7 +161,7 @@ spec fn is_today_but_for(survey: Survey, newcomer: Int, channels: [Channel]) -> 
 // These channels retune no more radios than the tuning allows.
 spec fn keeps_limit(survey: Survey, tuning: Tuning, channels: [Channel]) -> Bool {
   given = tuning.max_retunes else return true
-  problem_of(survey, tuning).retunings(channels) <= allowance(given, survey)
+  problem_of(survey, tuning).retunings(channels) <= allowance(given, survey, tuning.max_width)
 }
 
 spec fn Plan.chosen(self) -> [Channel] { @assignments.map(given => given.channel) }
@@ -165,6 +169,7 @@ spec fn Plan.chosen(self) -> [Channel] { @assignments.map(given => given.channel
 // Fails with a `Mistake` if the survey has no clear meaning, or with `Conflicts` if
 // no plan could keep the rules. The same survey and tuning always give the same plan.
 pub fn plan(survey: Survey, tuning: Tuning = Tuning {}) -> Plan fails Mistake | Conflicts {
+  spec cap = tuning.max_width
   claim if succeeds { result.assignments.size == survey.radios.size }
   claim if succeeds {
     every at, radio in survey.radios {
@@ -184,29 +189,29 @@ pub fn plan(survey: Survey, tuning: Tuning = Tuning {}) -> Plan fails Mistake | 
 
   // A valid survey gets a plan unless some radio has no allowed channel, or more are forced than
   // the limit allows, and then it gets conflicts. Any other survey is refused for its mistake.
-  spec has_conflict = any radio in survey.radios { is_stuck(survey, radio) }
-  spec is_over_limit =
-    tuning.max_retunes is some(given) and forced_radios(survey).size > allowance(given, survey)
+  spec has_conflict = any radio in survey.radios { is_stuck(survey, cap, radio) }
+  spec is_over_limit = tuning.max_retunes is some(given)
+    and forced_radios(survey, cap).size > allowance(given, survey, cap)
   claim succeeds == (survey.is_valid() and not has_conflict and not is_over_limit)
   claim if not survey.is_valid() { fails Mistake(_) }
   claim if survey.is_valid() and (has_conflict or is_over_limit) { fails Conflicts(_) }
   claim if fails Conflicts(conflicts) {
     if has_conflict {
-      lists_stuck(survey, survey.radios, conflicts.all)
+      lists_stuck(survey, cap, survey.radios, conflicts.all)
     } else {
       tuning.max_retunes is some(given)
-        and lists_forced(survey, allowance(given, survey), conflicts.all)
+        and lists_forced(survey, cap, allowance(given, survey, cap), conflicts.all)
     }
   }
 
   // The limit never costs a plan if there's any that keeps both it and the rules.
   claim every rival: List<Channel> {
-    if survey.is_valid() and is_lawful(survey, rival) and keeps_limit(survey, tuning, rival) {
+    if survey.is_valid() and is_lawful(survey, cap, rival) and keeps_limit(survey, tuning, rival) {
       succeeds
     }
   } by {
-    if is_lawful(survey, rival) {
-      limit.forced_are_retuned(survey, problem_of(survey, tuning), rival)
+    if is_lawful(survey, cap, rival) {
+      limit.forced_are_retuned(survey, cap, problem_of(survey, tuning), rival)
     }
   }
 
@@ -224,14 +229,14 @@ pub fn plan(survey: Survey, tuning: Tuning = Tuning {}) -> Plan fails Mistake | 
   spec problem = problem_of(survey, tuning)
   claim if succeeds {
     every today: List<Channel> {
-      if is_today(survey, today) { problem.score(result.chosen()) >= problem.score(today) }
+      if is_today(survey, cap, today) { problem.score(result.chosen()) >= problem.score(today) }
     }
   }
 
   // If just one radio needs a setting, no way of fitting it in among today's beats the plan.
   claim if succeeds {
     every newcomer: Int, rival: List<Channel> {
-      if is_today_but_for(survey, newcomer, rival) {
+      if is_today_but_for(survey, cap, newcomer, rival) {
         problem.score(result.chosen()) >= problem.score(rival)
       }
     }
@@ -240,7 +245,9 @@ pub fn plan(survey: Survey, tuning: Tuning = Tuning {}) -> Plan fails Mistake | 
   // If today's settings are allowed, a limit of 1 or more does as well as any single retuning.
   claim if succeeds and tuning.max_retunes is some(:at_most(count)) and count >= 1 {
     every today: List<Channel>, at: Int, channel: Channel {
-      if is_today(survey, today) and 0 <= at < today.size and problem.choices[at].has(channel) {
+      if is_today(survey, cap, today)
+          and 0 <= at < today.size
+          and problem.choices[at].has(channel) {
         problem.score(result.chosen()) >= problem.score(today.with_item_at(at, channel))
       }
     }
@@ -249,20 +256,20 @@ pub fn plan(survey: Survey, tuning: Tuning = Tuning {}) -> Plan fails Mistake | 
   // A plan that's said to be the best scores as well as any that keeps the rules and the limit.
   claim if succeeds and result.is_best {
     every rival: List<Channel> {
-      if is_lawful(survey, rival) and keeps_limit(survey, tuning, rival) {
+      if is_lawful(survey, cap, rival) and keeps_limit(survey, tuning, rival) {
         problem.score(result.chosen()) >= problem.score(rival)
       }
     }
   }
 
   survey.validate()
-  allowed = choices.for_each_radio(survey)
-  most = tuning.max_retunes.map(given => limit.resolve(given, survey))
+  allowed = choices.for_each_radio(survey, tuning.max_width)
+  most = tuning.max_retunes.map(given => limit.resolve(given, survey, tuning.max_width))
 
   var board = Board(survey.radios, allowed, tuning.client_dbm)
   prove identical(board.problem(), problem)
   prove every today: List<Channel> {
-    if is_today(survey, today) { today == board.plan }
+    if is_today(survey, cap, today) { today == board.plan }
   }
 
   // A radio that needs a setting starts on an arbitrary one, which nobody should move to avoid.
@@ -272,9 +279,9 @@ pub fn plan(survey: Survey, tuning: Tuning = Tuning {}) -> Plan fails Mistake | 
   prove every at, channel in start { problem.choices[at].has(channel) }
   search.climb(edit board, to_fit)
   prove every newcomer: Int, rival: List<Channel> {
-    if is_today_but_for(survey, newcomer, rival) { board.score >= problem.score(rival) }
+    if is_today_but_for(survey, cap, newcomer, rival) { board.score >= problem.score(rival) }
   } by {
-    if is_today_but_for(survey, newcomer, rival) {
+    if is_today_but_for(survey, cap, newcomer, rival) {
       prove every at in 0..rival.size { at == newcomer or start[at] == rival[at] }
       if 0 <= newcomer < rival.size {
         prove rival == board.plan.with_item_at(newcomer, rival[newcomer])
@@ -283,16 +290,16 @@ pub fn plan(survey: Survey, tuning: Tuning = Tuning {}) -> Plan fails Mistake | 
   }
 
   prove every at, radio in survey.radios {
-    is_forced(survey, radio) == scoring.is_retuning(radio, board.plan[at])
+    is_forced(survey, cap, radio) == scoring.is_retuning(radio, board.plan[at])
   }
 
-  proof limit.forced_are_retuned(survey, problem, board.plan)
+  proof limit.forced_are_retuned(survey, cap, problem, board.plan)
   spec fitted = board.plan
   found = search.find(board, tuning.effort, tuning.seed, most)
   channels = List.filled_by(survey.radios.size, at => allowed[at][found.picks[at]])
   prove channels == problem.plan_of(found.picks)
   prove every rival: List<Channel> {
-    if is_lawful(survey, rival) { problem.permits(rival) }
+    if is_lawful(survey, cap, rival) { problem.permits(rival) }
   }
 
   prove every rival: List<Channel> {
@@ -306,7 +313,7 @@ pub fn plan(survey: Survey, tuning: Tuning = Tuning {}) -> Plan fails Mistake | 
   prove every today: List<Channel>, at: Int, channel: Channel {
     if most is some(count)
         and count >= 1
-        and is_today(survey, today)
+        and is_today(survey, cap, today)
         and 0 <= at < today.size
         and problem.choices[at].has(channel) {
       problem.score(channels) >= problem.score(today.with_item_at(at, channel))
@@ -331,7 +338,7 @@ pub fn compare(survey: Survey, tuning: Tuning = Tuning {}) -> Comparison fails M
     result.changes.size == result.plan.assignments.size == survey.radios.size
       and every at, radio in survey.radios {
         given = result.plan.assignments[at]
-        is_change_of(survey, radio, given.channel, result.changes[at])
+        is_change_of(survey, tuning.max_width, radio, given.channel, result.changes[at])
           and identical(result.changes[at].after_dbm, given.interference_dbm)
       }
   }
@@ -342,6 +349,7 @@ pub fn compare(survey: Survey, tuning: Tuning = Tuning {}) -> Comparison fails M
     given = found.assignments[at]
     comparison.change_of(
       survey,
+      tuning.max_width,
       today,
       survey.radios[at],
       given.channel,

@@ -1,11 +1,11 @@
 import ./samples { channel, pinned, radio, radio_on, range, survey_by_primary, survey_of }
 
 fn numbers(survey: Survey) -> List<List<Int>> {
-  for_each_radio(survey).map(channels => channels.map(each => each.number))
+  for_each_radio(survey, none).map(channels => channels.map(each => each.number))
 }
 
 fn conflicts(survey: Survey) -> List<Text> {
-  _ = for_each_radio(survey) catch e { return e.all.map(conflict => "{conflict}") }
+  _ = for_each_radio(survey, none) catch e { return e.all.map(conflict => "{conflict}") }
   []
 }
 
@@ -23,7 +23,7 @@ test "a radio that's pinned or outside the change has only its own setting" {
 }
 
 test "a pin is held to its own width, where one number has several" {
-  expect for_each_radio(survey_by_primary([pinned("a", 36, 40)], [range(5220, 5221)]))
+  expect for_each_radio(survey_by_primary([pinned("a", 36, 40)], [range(5220, 5221)]), none)
     == [[Channel { number: 36, width: 40, range: range(5170, 5210) }]]
 
   banned = "touches the forbidden range 5220 to 5221 MHz"
@@ -34,7 +34,7 @@ test "a pin is held to its own width, where one number has several" {
 test "a radio only has the channels of its band" {
   var survey = survey_of([Radio { name: "a", band: "6" }, pinned("b", 36, 20)])
   survey.channels.push(Channel { ..channel(36, 20), band: "6", range: range(6120, 6140) })
-  expect for_each_radio(survey) == [[survey.channels[7]], [survey.channels[0]]]
+  expect for_each_radio(survey, none) == [[survey.channels[7]], [survey.channels[0]]]
 }
 
 test "a radio that's being replanned may start from any setting" {

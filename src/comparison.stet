@@ -9,7 +9,7 @@ import ./survey { Channel, Dbm, Radio, Setting, Survey, Width }
 pub type Status =
   | kept
   | new     // It had no setting.
-  | forced  // Its setting is forbidden or unlisted.
+  | forced  // Its setting is forbidden, unlisted or wider than the cap.
   | chosen  // It's retuned for any other reason.
 
 // A radio's interference today.
@@ -82,14 +82,20 @@ spec fn is_before_of(survey: Survey, radio: Radio, before: Before) -> Bool {
   }
 }
 
-pub spec fn is_change_of(survey: Survey, radio: Radio, channel: Channel, change: Change) -> Bool {
+pub spec fn is_change_of(
+  survey: Survey,
+  cap: Width?,
+  radio: Radio,
+  channel: Channel,
+  change: Change,
+) -> Bool {
   change.radio == radio.name
     and change.was == radio.current
     and change.now.channel == channel.number
     and change.now.width == channel.width
     and (change.status == :new) == (radio.current is none)
     and (change.status == :kept) == is_current(radio, channel)
-    and (change.status == :forced) == is_forced(survey, radio)
+    and (change.status == :forced) == is_forced(survey, cap, radio)
     and is_before_of(survey, radio, change.before)
     and (change.speed_ratio is none) == is_unknowable(survey, radio)
 }
@@ -142,6 +148,7 @@ fn Today.interference(self, radio: Radio, survey: ProofOnly<Survey>) -> Before {
 // Describes one radio's move to this channel, on which it has this interference.
 pub fn change_of(
   survey: Survey,
+  cap: Width?,
   today: Today,
   radio: Radio,
   channel: Channel,
@@ -149,14 +156,14 @@ pub fn change_of(
   client_dbm: Dbm,
 ) -> Change {
   proved require today.describes(survey) and survey.radios.any(each => identical(each, radio))
-  proved require survey.channels.has(channel) and choices.may_use(survey, radio, channel)
-  claim is_change_of(survey, radio, channel, result) and identical(result.after_dbm, after_dbm)
+  proved require survey.channels.has(channel) and choices.may_use(survey, cap, radio, channel)
+  claim is_change_of(survey, cap, radio, channel, result) and identical(result.after_dbm, after_dbm)
 
   before = today.interference(radio, proof_only(survey))
   speed = speed_of(channel.width, after_dbm, client_dbm)
   Change {
     radio: radio.name,
-    status: status_of(survey, radio, channel),
+    status: status_of(survey, cap, radio, channel),
     was: radio.current,
     now: channel.setting(),
     before,
@@ -165,10 +172,10 @@ pub fn change_of(
   }
 }
 
-fn status_of(survey: Survey, radio: Radio, channel: Channel) -> Status {
+fn status_of(survey: Survey, cap: Width?, radio: Radio, channel: Channel) -> Status {
   setting = radio.current else return :new
   if setting == channel.setting() { return :kept }
-  if must_retune(survey, radio) { :forced } else { :chosen }
+  if must_retune(survey, cap, radio) { :forced } else { :chosen }
 }
 
 fn speed_today(radio: Radio, before: Before, client_dbm: Dbm) -> F64? {

@@ -3,7 +3,7 @@
 import random
 import ./samples { range }
 import ./spectrum { Range }
-import ./survey { Channel, Radio, Setting, Survey }
+import ./survey { Channel, Radio, Setting, Survey, Width }
 
 fn mhz(channel: Channel) -> (F64, F64) {
   (F64(channel.range.low.units) / 1000.0, F64(channel.range.high.units) / 1000.0)
@@ -24,7 +24,9 @@ pub fn retunings(survey: Survey, plan: [Channel]) -> Int {
   count
 }
 
-pub fn allowed(survey: Survey, radio: Radio) -> List<Channel> {
+fn is_over(channel: Channel, cap: Width?) -> Bool { cap is some(most) and channel.width > most }
+
+pub fn allowed(survey: Survey, radio: Radio, cap: Width? = none) -> List<Channel> {
   is_requested = survey.replan.map(names => names.has(radio.name)) else true
   survey.channels.filter(channel => {
     is_banned = survey.forbidden.any(ban => {
@@ -32,6 +34,7 @@ pub fn allowed(survey: Survey, radio: Radio) -> List<Channel> {
     })
 
     may_move = is_requested and not radio.pinned
+    if may_move and is_over(channel, cap) { return false }
     channel.band == radio.band and not is_banned and (may_move or is_on(radio, channel))
   })
 }
@@ -41,10 +44,11 @@ pub fn today(survey: Survey, radio: Radio) -> Channel? {
   survey.channels.first_where(channel => channel.band == radio.band and is_on(radio, channel))
 }
 
-pub fn is_forced(survey: Survey, radio: Radio) -> Bool {
+pub fn is_forced(survey: Survey, radio: Radio, cap: Width? = none) -> Bool {
   is_requested = survey.replan.map(names => names.has(radio.name)) else true
   if radio.pinned or not is_requested or radio.current is none { return false }
   channel = today(survey, radio) else return true
+  if is_over(channel, cap) { return true }
   survey.forbidden.any(ban => max(ban.low, channel.range.low) <= min(ban.high, channel.range.high))
 }
 
@@ -171,15 +175,20 @@ pub fn upset_survey(edit rng: random.Rng, radio_count: Size) -> Survey {
 
 fn low_range(at: Int) -> Range { range(2400 + 10 * at, 2422 + 10 * at) }
 
-// The highest score of all the plans that begin with `chosen`, and keep the limit.
-pub fn best_score(survey: Survey, limit: Int = Int.max_value(), chosen: [Channel] = []) -> F64 {
+// The highest score of all the plans that begin with `chosen`, and keep the limit and the cap.
+pub fn best_score(
+  survey: Survey,
+  limit: Int = Int.max_value(),
+  cap: Width? = none,
+  chosen: [Channel] = [],
+) -> F64 {
   radio = survey.radios.get(chosen.size) else {
     return if retunings(survey, chosen) <= limit { score(survey, chosen) } else { -F64.infinity() }
   }
 
   var best = -F64.infinity()
-  for channel in allowed(survey, radio) {
-    best = max(best, best_score(survey, limit, chosen + [channel]))
+  for channel in allowed(survey, radio, cap) {
+    best = max(best, best_score(survey, limit, cap, chosen + [channel]))
   }
 
   best

@@ -30,6 +30,12 @@ pub fn survey_with_ban(radios: [Radio]) -> Survey {
   Survey { ..survey_of(radios, [range(5215, 5220)]), channels }
 }
 
+// One channel of each width, all from 5170 MHz: 36/20, 38/40 and 42/80.
+pub fn nested_survey(radios: [Radio], more: [Channel] = [], forbidden: [Range] = []) -> Survey {
+  channels = [channel(36, 20), channel(38, 40), channel(42, 80)]
+  Survey { ..survey_of(radios, forbidden), channels: channels + more }
+}
+
 // The spectrum of `survey_of`, with each wide channel named by its primary, as many installers do.
 // So each of 36, 40, 44 and 48 is listed at 20, 40 and 80 MHz.
 pub fn survey_by_primary(radios: [Radio], forbidden: [Range] = []) -> Survey {
