@@ -6,6 +6,7 @@ import cli
 import io
 import json
 import system
+import ./cap { Cap }
 import ./report
 
 const exit_conflict = 1
@@ -20,6 +21,7 @@ data Options {
   json: Bool,  // print the plan or the conflicts as JSON
   compare: Bool,  // show each radio before and after, and what it gains
   max_retunes: Limit?,  // retune at most this many radios, or just those that are "forced"
+  max_width: Cap?,  // choose only channels that are at most this many MHz wide
   client_dbm: Dbm = defaults.client_dbm,  // clients' signal; higher favors wider channels
   effort: u32 = defaults.effort,  // random moves to try for each radio
   seed: Int = defaults.seed,  // another seed may find another plan
@@ -28,6 +30,7 @@ data Options {
 Options is cli.Cli {
   file as "FILE"
   max_retunes as "--max-retunes N"
+  max_width as "--max-width N"
 }
 
 spec fn is_as_asked(given: Tuning, options: Options) -> Bool {
@@ -35,6 +38,7 @@ spec fn is_as_asked(given: Tuning, options: Options) -> Bool {
     and given.effort == options.effort
     and given.seed == options.seed
     and given.max_retunes == options.max_retunes
+    and given.max_width == options.max_width?.mhz
 }
 
 fn run(options: Options) -> Text {
@@ -48,6 +52,7 @@ fn run(options: Options) -> Text {
     effort: options.effort,
     seed: options.seed,
     max_retunes: options.max_retunes,
+    max_width: options.max_width?.mhz,
   }
 
   if options.compare {

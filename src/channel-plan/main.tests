@@ -3,7 +3,10 @@ import channel_planner { Channel, Plan }
 import random
 import server/scenarios { CommandResult, run_command, start_command }
 import ../model
-import ../samples { mixed_survey, narrow_survey, pinned, radio, radio_on, range, survey_with_ban }
+import ../samples {
+  channel, mixed_survey, narrow_survey, nested_survey, pinned, radio, radio_on, range,
+  survey_with_ban,
+}
 
 const office_bytes: [u8] = embed "../../examples/office.json"
 
@@ -271,6 +274,103 @@ test "--compare never changes the plan, or the conflicts" with scenarios {
     expect plan_crowd("{arguments} --compare") == plan_crowd(arguments)
     expect run_on(mixed_survey(), "--max-retunes 2 --compare")
       == run_on(mixed_survey(), "--max-retunes 2")
+  })
+}
+
+fn first_row(survey: Survey, arguments: Str) -> Text {
+  run_on(survey, arguments).stdout.lines()[1].words().list().join(" ")
+}
+
+test "--max-width caps the plan, at a width that needn't be listed" with scenarios {
+  survey = nested_survey([radio("a")])
+  with_tool(() => {
+    expect first_row(survey, "--max-width {each(20, 39)}") == "a 36 20 MHz changed none"
+    for cap in ["40", "79", "0000000000000000000000040"] {
+      expect first_row(survey, "--max-width {cap}") == "a 38 40 MHz changed none"
+    }
+
+    for arguments in ["--max-width 80", "--max-width 500", ""] {
+      expect first_row(survey, arguments) == "a 42 80 MHz changed none"
+    }
+  })
+}
+
+test "a cap of any length is exact, even beside the widest channel that can be listed"
+    with scenarios {
+  widest = Channel { number: 1, width: Int.max_value(), range: range(0, 9000) }
+  survey = Survey { ..nested_survey([radio("a")]), channels: [widest] }
+  with_tool(() => {
+    for cap in ["9223372036854775807", "9223372036854775808", "9".repeat(100)] {
+      expect run_on(survey, "--max-width {cap}") == run_on(survey, "")
+    }
+
+    expect run_on(survey, "--max-width 9223372036854775806").stderr
+      .contains("the cap is 9223372036854775806 MHz")
+  })
+}
+
+test "any other cap is a bad option" with scenarios {
+  with_tool(() => {
+    for cap in ["0", "000", "-20", "+40", "40.5", "wide", "4_0", "99999999999999999999x", ""] {
+      result = run_command("office.json --max-width={cap}")
+      expect result.exit_code == 2 and result.stdout.is_empty()
+      expect result.stderr.contains("must be a whole number from 1")
+    }
+
+    expect run_command("office.json --max-width -20").exit_code == 2
+  })
+}
+
+test "the verdict keeps its words under a cap" with scenarios {
+  pair = nested_survey(
+    [radio_on("a", 42, 80, [("b", -50.0)]), radio_on("b", 38, 40, [("a", -70.0)])],
+    [channel(46, 40)],
+  )
+
+  stdout = """
+    radio  channel   width  status   interference  mostly from
+    a           46  40 MHz  changed          none
+    b           38  40 MHz  kept             none
+
+    Changed 1 of 2 radios. No plan scores higher.
+
+    """
+
+  with_tool(() => {
+    expect run_on(pair, "--max-width 40") == CommandResult { stdout }
+    expect run_on(pair, "--max-width 40 --max-retunes forced").stdout
+      .ends_with("\nChanged 1 of 2 radios. No plan within the limit scores higher.\n")
+    expect run_on(nested_survey([radio_on("a", 36, 20)]), "--max-width 20").stdout
+      .ends_with("\nChanged 0 of 1 radio. No plan scores higher.\n")
+  })
+}
+
+test "--compare shows widening to the cap as chosen, and narrowing to it as forced" with scenarios {
+  with_tool(() => {
+    expect first_row(nested_survey([radio_on("a", 36, 20)]), "--max-width 40 --compare")
+      == "a chosen 36/20 38/40 none none +82.8%"
+    expect first_row(nested_survey([radio_on("a", 42, 80)]), "--max-width 40 --compare")
+      == "a forced 42/80 38/40 none none -44.8%"
+  })
+}
+
+test "a cap that no clear channel fits is reported as a conflict, with no plan" with scenarios {
+  survey = nested_survey([radio("a")], [channel(46, 40)], [range(5175, 5180)])
+  message = "a is being replanned, but no clear channel is narrow enough: the cap is 20 MHz"
+  stderr = "channel-plan: conflict: {message}\nchannel-plan: no plan can keep the rules\n"
+  with_tool(() => {
+    expect first_row(survey, "--max-width 40") == "a 46 40 MHz changed none"
+    expect run_on(survey, "--max-width 20") == CommandResult { exit_code: 1, stderr }
+
+    result = run_on(survey, "--max-width 20 --json")
+    expect result.exit_code == 1
+    expect json.parse(result.stdout).at("conflicts").item(0).at("message").text() == message
+  })
+}
+
+test "--help describes the cap" with scenarios {
+  with_tool(() => {
+    expect run_command("--help").stdout.contains("--max-width N    choose only channels")
   })
 }
 
