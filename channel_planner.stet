@@ -187,6 +187,15 @@ pub fn plan(survey: Survey, tuning: Tuning = Tuning {}) -> Plan fails Mistake | 
 
   claim if succeeds { keeps_limit(survey, tuning, result.chosen()) }
 
+  // The planner never chooses a channel that's wider than the cap. A radio only ends up on one if
+  // it was there already, and wasn't the planner's to move.
+  claim if succeeds and cap is some(widest) {
+    every at, radio in survey.radios {
+      given = result.assignments[at]
+      given.channel.width <= widest or (must_stay(survey, radio) and not given.is_changed)
+    }
+  }
+
   // A valid survey gets a plan unless some radio has no allowed channel, or more are forced than
   // the limit allows, and then it gets conflicts. Any other survey is refused for its mistake.
   spec has_conflict = any radio in survey.radios { is_stuck(survey, cap, radio) }

@@ -55,7 +55,7 @@ pub spec fn is_current(radio: Radio, channel: Channel) -> Bool {
   radio.current is some(now) and now.channel == channel.number and now.width == channel.width
 }
 
-pub spec fn is_too_wide(width: Width, cap: Width?) -> Bool { cap is some(most) and width > most }
+spec fn is_too_wide(width: Width, cap: Width?) -> Bool { cap is some(most) and width > most }
 
 // The planner doesn't choose the channel of a radio that has to stay, so the cap leaves it alone.
 pub spec fn may_use(survey: Survey, cap: Width?, radio: Radio, channel: Channel) -> Bool {
@@ -124,6 +124,12 @@ pub spec fn lists_stuck(
   stuck = radios.filter(radio => is_stuck(survey, cap, radio))
   conflicts.size == stuck.size
     and every at, radio in stuck { describes(survey, cap, radio, conflicts[at]) }
+}
+
+// A cap rules nothing out for a radio that has to stay, or if every listed channel fits it.
+pub proof fn cap_only_rules_out_wider(survey: Survey, cap: Width, radio: Radio) {
+  require must_stay(survey, radio) or every channel in survey.channels { channel.width <= cap }
+  claim usable_by(survey, cap, radio) == usable_by(survey, none, radio)
 }
 
 // A pin wins over a request to replan the same radio.
