@@ -72,13 +72,15 @@ def check_comparison(survey, plan, limit):
         assert math.isclose(reported, interference_mw(radio, today)), row
 
 
-def check(survey, limit=None):
+def check(survey, limit=None, cap=None):
     """Returns the plan's total interference in mW, and whether it's said to be the best."""
     start = time.monotonic()
     options = [] if limit is None else ["--compare", "--max-retunes", str(limit), "--effort", "400"]
+    if cap is not None:
+        options += ["--max-width", str(cap)]
     command = [os.environ["PROGRAM"], "--json", *options]
     plan = json.loads(subprocess.check_output(command, input=json.dumps(survey).encode()))
-    print(f"{len(survey['replan'])} of {COUNT} radios, limit {limit}: {time.monotonic() - start:.1f} s")
+    print(f"{len(survey['replan'])} of {COUNT} radios, limit {limit}, cap {cap}: {time.monotonic() - start:.1f} s")
     if limit is not None:
         check_comparison(survey, plan, limit)
 
@@ -92,7 +94,9 @@ def check(survey, limit=None):
 
         is_kept = radio["current"] == {"channel": chosen["channel"], "width": chosen["width"]}
         assert given["is_changed"] != is_kept, given
-        assert is_kept or (radio["name"] in requested and not radio["pinned"]), given
+        is_free = radio["name"] in requested and not radio["pinned"]
+        assert is_kept or is_free, given
+        assert cap is None or chosen["width"] <= cap or not is_free, given
 
         dbm = given["interference_dbm"]
         reported = 0 if dbm is None else 10 ** (dbm / 10)
@@ -117,3 +121,8 @@ assert after < before / 2
 limited, _ = check({**survey, "replan": names}, limit=COUNT // 5)
 print(f"retuning a fifth of the radios brought it to {limited:.2e} mW")
 assert limited < before
+
+# A tenth of the radios, some of them pinned, are on 80 MHz today.
+for radio in radios[::10]:
+    radio["current"] = {"channel": 42, "width": 80}
+check({**survey, "replan": names}, limit=COUNT // 5, cap=40)
