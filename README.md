@@ -21,11 +21,31 @@ the conflicts. `--client-dbm`, `--effort` and `--seed` tune the search. It exits
 1 for conflicts, 2 for a bad survey or option, and 3 if its output couldn't be written. Like other
 commands, it ends quietly with 141 if a pipe's reader has gone.
 
+### Capping the width
+
+`--max-width N` has the planner choose only channels of at most N MHz, in every band. N is a whole
+number from 1, and needn't be a listed width. The cap goes by a channel's `width`, and not by the
+size of its range.
+
+    $ tmp/channel-plan examples/office.json --max-width 20
+    radio  channel   width  status   interference  mostly from
+    lobby       36  20 MHz  kept        -96.0 dBm  attic
+    lab         40  20 MHz  changed          none
+    cafe        44  20 MHz  changed     -86.0 dBm  attic
+    attic       42  80 MHz  kept        -88.0 dBm  lab
+
+    Changed 2 of 4 radios. No plan scores higher.
+
+A radio that's being replanned has to be retuned if it's wider than the cap today, and is a conflict
+if all of its band's clear channels are too wide. A radio that's pinned or outside the change keeps
+its setting however wide that is, as the attic does here. The score is the same, and the closing
+verdict and `is_best` speak of the plans that the cap allows.
+
 ### Limiting the retunings
 
 A *retuning* gives a radio that has a setting another channel or width. Setting up a *new* radio,
 which has none, isn't one. A retuning is *forced* if the radio is being replanned, and its setting
-is forbidden or isn't among its band's channels.
+is forbidden, is wider than the cap or isn't among its band's channels.
 
 `--max-retunes N` allows at most N retunings, forced ones included, and spends them where they raise
 the score most. `--max-retunes forced` allows just the forced ones. If more than N are forced, each
@@ -81,7 +101,7 @@ only gets channels with the same label, or with none if it has none.
 
 A *conflict* is a radio that has to stay where it is, but whose setting touches a forbidden range,
 isn't among its band's channels or is missing. It's also a radio to replan whose band has no clear
-channel. The planner lists them all, and offers no plan.
+channel, or none that fits the cap. The planner lists them all, and offers no plan.
 
 ## The library
 
@@ -113,6 +133,8 @@ fn main() {
 ```
 
 To limit the retunings, pass `Tuning { max_retunes: :at_most(20) }` or `:forced` after the survey.
+To cap the width, pass `Tuning { max_width: 40 }`.
+
 `channel_planner.compare` takes the same arguments, and returns a `Comparison`, with the `plan` and
 a `Change` for each radio. Its methods `retuned`, `count`, `mean_speed_ratio` and `known_speeds` sum
 those up. Other languages can run the command with `--json`.
@@ -142,18 +164,21 @@ long. It's a longer search, so even a limit that's never reached may find a bett
 
 ## What's proved, and what's tested
 
-Proved of `plan`, for every survey, tuning and limit on which it finishes without a panic:
+Proved of `plan`, for every survey, tuning, limit and cap on which it finishes without a panic. A
+channel that's wider than the cap isn't *allowed* for a radio that's being replanned.
 - Each radio gets one of the supplied channels of its band, and no part of it touches a forbidden
   range.
 - A radio that's pinned or outside the change keeps its channel and width. A radio is marked as
   changed exactly when its channel or its width is new.
+- No radio that's being replanned ends up wider than the cap. The cap rules out no channel for any
+  other radio, and none at all if every listed channel fits it.
 - No plan retunes more radios than the limit.
 - A survey without mistakes fails with conflicts if some radio has no allowed channel. They name
   just the radios that have none, once each and in order, and the reason that each gives is true. So
   a pin on a forbidden frequency is always named.
 - Otherwise it gets a plan, unless more retunings are forced than the limit allows. Then the
   conflicts are just the forced radios, in order, each with the number forced and the limit. So
-  there's a plan whenever any could keep both the rules and the limit.
+  there's a plan whenever any could keep the rules, the cap and the limit.
 - A survey with a mistake always fails with a `Mistake`, whether or not it has conflicts too.
 - A radio's listed interferers are just the radios that it hears on overlapping channels, once
   each, with the listener's own reading. Each one's overlap and power are as described above, and
@@ -163,7 +188,7 @@ Proved of `plan`, for every survey, tuning and limit on which it finishes withou
   are and giving that one its best channel.
 - If every radio has a current setting and all are allowed, a limit of 1 or more does at least as
   well as any single retuning.
-- If the plan is called the best, no plan that keeps the rules and the limit scores higher.
+- If the plan is called the best, no plan that keeps the rules, the cap and the limit scores higher.
 
 Proved of `compare`, when it returns a comparison:
 - Its plan is the one that `plan` makes, and each radio's `status`, `was`, `now` and `after` are
@@ -172,8 +197,8 @@ Proved of `compare`, when it returns a comparison:
   nothing else. It and the speed are unknown in just the cases above. The values of the speeds,
   their average and the counts are only tested.
 
-It's also proved that the command hands `--max-retunes`, `--client-dbm`, `--effort` and `--seed` to
-the planner just as it parsed them.
+It's also proved that the command hands `--max-retunes`, `--max-width`, `--client-dbm`, `--effort`
+and `--seed` to the planner just as it parsed them.
 
 Where the proofs stop:
 - The score in them is the one in [src/scoring.stet](src/scoring.stet). It's the formula above, with
@@ -187,6 +212,7 @@ Also only tested, mostly against a slow model:
 - That a change of at most 200,000 plans is tried in full, and how good annealing's plans are.
 - That a limited plan never scores worse than the one made without a limit, if that fits, and how
   well a large change spends its limit. The time that a limit adds was only measured by hand.
+- That a cap that every listed channel fits gives the very same plan as no cap.
 - That several new radios are fitted in without needlessly retuning their neighbors.
 - That a part of the building that's out of earshot of the rest isn't made worse for their sake.
 - That the effort and the seed affect the search, and that the same ones give the same plan.
