@@ -160,6 +160,8 @@ proof fn score_after_move(
   rises = range_list(0, plan.size).map(at => rise_at(problem, plan, next, at))
   prove rises.sum() == problem.score(next) - problem.score(plan)
   others = rises.with_item_at(radio, 0)
+
+  // Of the other radios, only those that hear this one gain or lose any points.
   prove every at in 0..plan.size { others[at] == 0 or links_to(links, at) }
 
   sum_over_links(links, others)
