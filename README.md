@@ -164,43 +164,47 @@ long. It's a longer search, so even a limit that's never reached may find a bett
 
 ## What's proved, and what's tested
 
-Proved of `plan`, for every survey, tuning, limit and cap on which it finishes without a panic. A
-channel that's wider than the cap isn't *allowed* for a radio that's being replanned.
+A radio's *allowed* channels are those of its band that touch no forbidden range. If it's being
+replanned, they also have to fit the cap. If it's pinned or outside the change, only its current
+setting can be allowed, and the cap doesn't apply.
+
+Proved of `plan`, for every survey, tuning, limit and cap on which it finishes without a panic:
 - Each radio gets one of the supplied channels of its band, and no part of it touches a forbidden
   range.
 - A radio that's pinned or outside the change keeps its channel and width. A radio is marked as
   changed exactly when its channel or its width is new.
-- No radio that's being replanned ends up wider than the cap. The cap rules out no channel for any
-  other radio, and none at all if every listed channel fits it.
+- No radio that's being replanned ends up wider than the cap.
 - No plan retunes more radios than the limit.
-- A survey without mistakes fails with conflicts if some radio has no allowed channel. They name
-  just the radios that have none, once each and in order, and the reason that each gives is true. So
-  a pin on a forbidden frequency is always named.
-- Otherwise it gets a plan, unless more retunings are forced than the limit allows. Then the
-  conflicts are just the forced radios, in order, each with the number forced and the limit. So
-  there's a plan whenever any could keep the rules, the cap and the limit.
-- A survey with a mistake always fails with a `Mistake`, whether or not it has conflicts too.
+- A survey with a mistake, such as a radio that's listed twice, always fails with a `Mistake`.
+- Otherwise, if some radios have no allowed channel, there's no plan. The conflicts name just those
+  radios, once each and in order, with a true reason. So a pin on a forbidden frequency is named.
+- Otherwise, if more retunings are forced than the limit allows, there's no plan. The conflicts name
+  just the forced radios, in order, each with the number forced and the limit.
+- Every other survey gets a plan. So there's one whenever any could keep the rules, the cap and the
+  limit.
 - A radio's listed interferers are just the radios that it hears on overlapping channels, once
   each, with the listener's own reading. Each one's overlap and power are as described above, and
   the radio's total is the sum of those powers and nothing else.
-- If every radio has a current setting and all are allowed, the plan never scores worse than they
-  do. If that's so of all but one radio, it never scores worse than keeping the others where they
-  are and giving that one its best channel.
-- If every radio has a current setting and all are allowed, a limit of 1 or more does at least as
-  well as any single retuning.
-- If the plan is called the best, no plan that keeps the rules, the cap and the limit scores higher.
+- If every radio is on an allowed channel today, the plan never scores worse than changing nothing.
+  Under a limit of 1 or more, it also does at least as well as any single retuning.
+- If just one radio is new or forced, the plan never scores worse than giving that one its best
+  channel and leaving the others alone.
+- If `is_best` is true, no plan that keeps the rules, the cap and the limit scores higher. The
+  command then says that no plan scores higher. "This is the best plan found" makes no such promise.
 
 Proved of `compare`, when it returns a comparison:
 - Its plan is the one that `plan` makes, and each radio's `status`, `was`, `now` and `after` are
   true of that plan.
 - A radio's `before` is the total of its own readings of the radios that overlap it today, and of
-  nothing else. It and the speed are unknown in just the cases above. The values of the speeds,
-  their average and the counts are only tested.
+  nothing else. It and the speed are unknown in just the cases that "Before and after" lists. The
+  values of the speeds, their average and the counts are only tested.
 
 It's also proved that the command hands `--max-retunes`, `--max-width`, `--client-dbm`, `--effort`
 and `--seed` to the planner just as it parsed them.
 
 Where the proofs stop:
+- They take each channel's range as it's supplied, and nothing checks it against the width. If a
+  range is entered too narrow, the real channel may touch a forbidden frequency.
 - The score in them is the one in [src/scoring.stet](src/scoring.stet). It's the formula above, with
   each power cut to whole attowatts and each logarithm to billionths, and it uses only the
   listener's readings. The figures in dBm are proved to be the formulas' floating-point values.
