@@ -1,12 +1,5 @@
 # Notes
 
-## Open questions about the spec
-- Should a radio that's pinned or outside the change be a conflict if it's wider than the cap? The
-  cap's ticket retunes any radio that's too wide, but rule 2 says that these never change. For now
-  it keeps its setting and isn't a conflict, since the planner didn't choose that channel, and the
-  ticket only names a conflict for a radio that's being replanned. So a capped plan can list a
-  wider channel, as `kept`.
-
 ## Rules that must always hold
 1. No radio in my plan touches a forbidden frequency, with any part of its channel.
 2. Radios that I pinned, or didn't ask to change, keep exactly their channel and width.
@@ -46,6 +39,8 @@
   unlisted setting has an unknown `before`, however faint that one is, and whatever its band.
 - A cap only applies to the radios that are being replanned. Such a radio's setting isn't allowed
   (rule 6) if it's too wide, and its retuning is forced, so it counts against a limit (rule 7).
+- A radio that's pinned or outside the change is no conflict for being wider than the cap, and gets
+  no warning.
 - A cap is written in digits alone, however many. So `+40` is a bad option, and `040` is 40.
 - A radio whose band has no clear channel of any width gets that conflict, and not the cap's.
 - A setting that's too wide is still listed, so a comparison knows its `before`.
