@@ -62,6 +62,23 @@ pub fn mixed_survey() -> Survey {
   ])
 }
 
+// Radios r0, r1 and so on stand in a row, and take channels 36, 40 and so on in turn. Each hears as
+// far as it can without hearing its own channel. The first `new_count` have no setting.
+pub fn corridor(radio_count: Size, channel_count: Size, new_count: Size) -> Survey {
+  var radios = List.filled_by(radio_count, at => {
+    var hears = List<(Text, Dbm)>()
+    for other in 0..radio_count {
+      if 0 < (at - other).abs() < channel_count { hears.push(("r{other}", -55.0)) }
+    }
+
+    radio_on("r{at}", 36 + 4 * (at % channel_count), 20, hears)
+  })
+
+  for edit added in radios[..new_count] { added.current = none }
+  channels = List.filled_by(channel_count, at => channel(36 + 4 * at, 20))
+  Survey { channels, forbidden: [], radios }
+}
+
 pub fn radio(name: Str, hears: [(Text, Dbm)] = []) -> Radio {
   Radio { name, hears: Map.of_pairs(hears) }
 }
