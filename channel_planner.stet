@@ -335,6 +335,15 @@ pub fn plan(survey: Survey, tuning: Tuning = Tuning {}) -> Plan fails Mistake | 
   Plan { assignments: assign(survey.radios, channels), is_best: found.is_best }
 }
 
+// With any limit or with none, the plan scores at least as well as with just the forced retunings.
+pub proof fn more_retunings_never_score_worse(survey: Survey, tuning: Tuning) {
+  spec problem = problem_of(survey, tuning)
+  claim if plan(survey, tuning) returns found
+      and plan(survey, Tuning { ..tuning, max_retunes: :forced }) returns floor {
+    problem.score(found.chosen()) >= problem.score(floor.chosen())
+  }
+}
+
 // Makes the same plan as `plan`, or fails as it does, and shows what the plan changes.
 pub fn compare(survey: Survey, tuning: Tuning = Tuning {}) -> Comparison fails Mistake | Conflicts {
   claim if succeeds {

@@ -1,5 +1,7 @@
 // Allowing more retunings than the forced ones never gets a worse plan.
-import channel_planner { Comparison, Limit, Tuning, compare }
+import channel_planner { Comparison, Limit, Survey, Tuning, compare, plan }
+import random
+import ../src/model
 import ../src/samples { channel, corridor }
 
 // The radios take this many channels in turn, and none has any interference.
@@ -28,4 +30,37 @@ test "nor do radios that a cap forces" {
 test "new radios aren't left drowning each other" {
   found = compare(corridor(100, 3, 4))
   expect found.retuned() == 0 and takes_turns(found, 3)
+}
+
+// A survey with several new or forced radios, and nearly always too many plans to try them all.
+fn needy_survey(edit rng: random.Rng) -> Survey {
+  if rng.chance(0.5) { return model.upset_survey(edit rng, 20) }
+
+  var survey = corridor(12 + rng.below(12), 3 + rng.below(2), 2 + rng.below(4))
+  for edit each in survey.radios {
+    if rng.chance(0.1) { each.current = channel(36 + 4 * rng.below(5), 20).setting() }
+  }
+
+  survey
+}
+
+test "no plan scores worse than the forced one, or than the unlimited one if it fits" (seed: Int) {
+  var rng = random.new(seed)
+  survey = needy_survey(edit rng)
+  effort = u32(rng.below(8))
+  least = survey.radios.count(each => model.is_forced(survey, each))
+  most = least + rng.below(12)
+  limits: List<Limit?> = [Limit.forced, Limit.at_most(most), none]
+  plans = limits.map(max_retunes => {
+    plan(survey, Tuning { effort, seed, max_retunes }).assignments.map(given => given.channel)
+  })
+
+  [forced, limited, unlimited] =
+    plans.map(channels => model.score(survey, channels)) else panic("there are three limits")
+  tolerance = model.tolerance(survey)
+  expect limited >= forced - tolerance and unlimited >= forced - tolerance
+
+  needed = model.retunings(survey, plans[2])
+  if needed <= least { expect forced >= unlimited - tolerance }
+  if needed <= most { expect limited >= unlimited - tolerance }
 }
