@@ -32,11 +32,39 @@ pub fn find(take board: Board, effort: u32, seed: Int, limit: Size? = none) -> F
   }
 
   if has_few_plans(board) { return Found { picks: try_all(board, limit), is_best: true } }
-  if limit is some(most) {
-    return Found { picks: improve_within(board, most, effort, seed), is_best: false }
+
+  floors = Floors(board, effort, seed)
+  picks = match limit {
+    none => floors.unlimited
+    some(most) if most == board.retunings => floors.forced
+    some(most) => improve_within(board, most, floors, effort, seed)
   }
 
-  Found { picks: improve(board, effort, seed), is_best: false }
+  Found { picks, is_best: false }
+}
+
+// The plans for the tightest limit and for none. Every run finds the same two, whatever its own
+// limit, and does at least as well as each one that fits it.
+data Floors { forced: List<Size>, unlimited: List<Size> }
+
+// The board has to start with its new and forced radios fitted in, and no other retuned.
+fn Floors.new(take board: Board, effort: u32, seed: Int) -> Floors {
+  first = Floors { forced: board.picks(), unlimited: improve(board, effort, seed) }
+
+  // A lone new or forced radio has been given its best choice already.
+  if movable_radios(board).count(radio => not board.could_be_retuned(radio)) < 2 { return first }
+
+  tightest = Size(board.retunings)
+  move_all(edit board, improve_within(board, tightest, first, effort, seed))
+  var forced = Best { picks: board.picks(), score: board.score }, unlimited = copy forced
+
+  // Annealing's changes are only kept where they beat the forced plan.
+  move_all(edit board, first.unlimited)
+  undo_useless_changes(edit board, forced.picks)
+  climb(edit board, movable_radios(board))
+  unlimited.keep_if_better(board, none)
+  forced.keep_if_better(board, tightest)
+  Floors { forced: forced.picks, unlimited: unlimited.picks }
 }
 
 // Annealing can end somewhere worse than it began, so each run has to beat the best so far.

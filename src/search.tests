@@ -22,7 +22,9 @@ test "within a limit, it comes as close to the best plan that keeps it" {
   survey = model.open_survey(edit rng, 6, 6)
   limit = Size(each(2, 4))
   best = score(survey, try_all(open_board(survey), limit))
-  expect score(survey, improve_within(open_board(survey), limit, 200, 0)) > best - 6.0 * 0.01
+  floors = Floors(open_board(survey), 200, 0)
+  expect score(survey, improve_within(open_board(survey), limit, floors, 200, 0))
+    > best - 6.0 * 0.01
 }
 
 // Each radio hears the eight around it. Four channels are just enough to keep them all apart.

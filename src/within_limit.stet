@@ -9,9 +9,9 @@ data Budget {
   is_optional: List<Bool>,  // Whether it's our choice to retune each radio or not.
 }
 
-fn Budget.new(board: Board, limit: Size) -> Budget {
+fn Budget.new(board: Board, limit: Size, take start: List<Size>) -> Budget {
   is_optional = List.filled_by(board.radio_count(), radio => board.could_be_retuned(radio))
-  Budget { limit, start: board.picks(), is_optional }
+  Budget { limit, start, is_optional }
 }
 
 // Whether the radio has been retuned by choice.
@@ -26,18 +26,17 @@ fn Budget.is_needed_by(self, board: Board, radio: Size) -> Bool {
 
 data Best { picks: List<Size>, score: Int }
 
-spec fn Best.is_sound(self, problem: Problem, limit: Size) -> Bool {
+spec fn Best.is_sound(self, problem: Problem, limit: Size?) -> Bool {
   problem.scores(@picks, @score) and problem.fits(@picks, limit)
 }
 
-fn Best.keep_if_better(edit self, board: Board, limit: Size) {
+fn Best.keep_if_better(edit self, board: Board, limit: Size?) {
   proved require @is_sound(board.problem(), limit)
   claim @is_sound(board.problem(), limit) and @score >= old @score
-  claim if board.retunings <= limit { @score >= board.score }
+  claim if board.problem().is_within(board.plan, limit) { @score >= board.score }
 
-  if board.retunings <= limit and board.score > @score {
-    (@picks, @score) = (board.picks(), board.score)
-  }
+  if limit is some(most) and board.retunings > most { return }
+  if board.score > @score { (@picks, @score) = (board.picks(), board.score) }
 }
 
 // No change to just one radio of the plan scores higher than these picks.
@@ -50,15 +49,20 @@ pub spec fn beats_any_move(problem: Problem, plan: [Channel], picks: [Size]) -> 
 }
 
 // The board has to start with only the forced radios retuned.
-fn improve_within(take board: Board, limit: Size, effort: u32, seed: Int) -> List<Size> {
+fn improve_within(
+  take board: Board,
+  limit: Size,
+  floors: Floors,
+  effort: u32,
+  seed: Int,
+) -> List<Size> {
   spec problem = (old board).problem()
   proved require board.retunings <= limit
   claim problem.reaches(result, (old board).score) and problem.fits(result, limit)
   claim if (old board).retunings < limit { beats_any_move(problem, (old board).plan, result) }
 
-  budget = Budget(board, limit)
+  budget = Budget(board, limit, floors.forced)
   movable = movable_radios(board)
-  unlimited = improve(board, effort, seed)
   var best = Best { picks: board.picks(), score: board.score }
   moves = make_best_move(edit board, movable)
   best.keep_if_better(board, limit)
@@ -68,7 +72,9 @@ fn improve_within(take board: Board, limit: Size, effort: u32, seed: Int) -> Lis
   spend_on(edit board, budget, moves)
   best.keep_if_better(board, limit)
 
-  move_all(edit board, unlimited)
+  move_all(edit board, floors.forced)
+  best.keep_if_better(board, limit)
+  move_all(edit board, floors.unlimited)
   best.keep_if_better(board, limit)
 
   // A limit may only make a run three times as slow, and work is a rough measure of time. So
