@@ -241,7 +241,18 @@ pub fn Board.work_to_move(self, radio: Size) -> Int {
   node = @layout.nodes[radio]
   range = @states[radio].choice.range
   felt = node.listeners.count(link => @states[link.radio].choice.range.overlap_khz(range) > 0)
-  node.sources.size + node.listeners.size + 8 * (1 + felt)
+  @least_work_to_move(radio) + 8 * felt
+}
+
+// The same, if no listener overlaps it.
+pub fn Board.least_work_to_move(self, radio: Size) -> Int {
+  node = @layout.nodes[radio]
+  node.sources.size + node.listeners.size + 8
+}
+
+// What `work_to_move` leaves out: the listeners that the radio lands on, in an average move.
+pub fn Board.work_to_land(self, radio: Size) -> Int {
+  8 * @layout.nodes[radio].listeners.size / @choice_count(radio)
 }
 
 // The radio that this one hears best, of those that are on this pick and have as many choices. In

@@ -17,6 +17,18 @@ type Walk {
   trail: List<(Size, Size)> = [],  // Each radio that this step has moved, and the pick that it had.
 }
 
+// How much a walk may do in each round, given a board with the plan that annealing made. Work is
+// only a rough measure of time, so the walk gets somewhat less than annealing had.
+fn work_for_round(board: Board, movable: [Size], has_spare: Bool) -> Int {
+  // A limit may make a run three times as slow.
+  work = movable.sum(radio => board.work_to_move(radio)) * 3 / 4
+  if has_spare { return work }
+
+  // Every run makes the walk that has no retunings to spare, and may only be twice as slow for it.
+  // Radios may overlap far more in the plan than they did as it was annealed.
+  min(work, movable.sum(radio => board.least_work_to_move(radio)))
+}
+
 // A round is an amount of work and not a number of steps, since a step can move any radio, and some
 // take far longer than others. The board has to be at the budget's start.
 fn anneal_within(edit board: Board, budget: Budget, effort: u32, work_per_round: Int, seed: Int) {
@@ -31,6 +43,12 @@ fn anneal_within(edit board: Board, budget: Budget, effort: u32, work_per_round:
   for round in 0..effort {
     temperature = cooled(first_walk_temperature, round, effort)
     for radio in movable { walk.work[radio] = board.work_to_move(radio) }
+
+    // This walk has less time to spare as well (see `work_for_round`), so it counts all its work.
+    if not has_spare {
+      for radio in movable { walk.work[radio] += board.work_to_land(radio) }
+    }
+
     walk.work_left += work_per_round
     while walk.work_left > 0 {
       radio = walk.next_radio(if has_spare { movable } else { needy }, needy)

@@ -62,6 +62,7 @@ fn improve_within(
   claim if (old board).retunings < limit { beats_any_move(problem, (old board).plan, result) }
 
   budget = Budget(board, limit, floors.forced)
+  has_spare = board.retunings < limit
   movable = movable_radios(board)
   var best = Best { picks: board.picks(), score: board.score }
   moves = make_best_move(edit board, movable)
@@ -76,10 +77,7 @@ fn improve_within(
   best.keep_if_better(board, limit)
   move_all(edit board, floors.unlimited)
   best.keep_if_better(board, limit)
-
-  // A limit may only make a run three times as slow, and work is a rough measure of time. So
-  // annealing gets somewhat less than it had without the limit.
-  work_per_round = movable.sum(radio => board.work_to_move(radio)) * 3 / 4
+  work_per_round = work_for_round(board, movable, has_spare)
 
   // Cutting the unlimited plan down keeps changes that only pay when they're made together.
   cut_to_limit(edit board, budget)
