@@ -16,6 +16,8 @@
 9. A radio's `before` comes from today's settings and its own readings alone, and a figure that
    can't be known is never shown.
 10. The planner never chooses a channel wider than my cap.
+11. Allowing more retunings than the forced ones never gets me a worse score than allowing just
+    those.
 
 ## Other rules
 - A channel's range is taken as it's given, and isn't checked against its width.
@@ -35,6 +37,7 @@
 - A limited plan is called the best within the limit just where every plan would be tried without
   one. A larger survey's is "the best plan found", even under a limit of 0.
 - A limit may make a run up to three times as slow.
+- Two or more new or forced radios may make a run up to twice as slow, for the sake of rule 11.
 - A comparison looks up today's setting in the radio's own band. A radio that hears one on an
   unlisted setting has an unknown `before`, however faint that one is, and whatever its band.
 - A cap only applies to the radios that are being replanned. Such a radio's setting isn't allowed

@@ -157,10 +157,14 @@ parts of the building that don't affect each other are kept or undone separately
 readings for each radio, replanning 1,000 radios took 12 seconds, and 10,000 took two and a half
 minutes and 340 MB.
 
+If two or more radios are new or forced, a larger change also searches among those alone, which
+gives the plan for `--max-retunes forced`. Other changes are only kept where they beat that plan.
+The second search takes up to about four fifths as long as the first.
+
 Under a limit, a change of at most 200,000 plans gets the best within it. A larger one gets the best
-of several: making the most useful retunings one by one, the plan made without a limit (cut down if
-it doesn't fit), and annealing within the limit. That typically takes one and a half to two times as
-long. It's a longer search, so even a limit that's never reached may find a better plan than none.
+of several: the forced plan, making the most useful retunings one by one, the plan made without a
+limit (cut down if it doesn't fit), and annealing within the limit. That typically takes up to twice
+as long. It's a longer search, so even a limit that's never reached may get a better plan than none.
 
 ## What's proved, and what's tested
 
@@ -189,6 +193,8 @@ Proved of `plan`, for every survey, tuning, limit and cap on which it finishes w
   Under a limit of 1 or more, it also does at least as well as any single retuning.
 - If just one radio is new or forced, the plan never scores worse than giving that one its best
   channel and leaving the others alone.
+- With no limit, or any limit that gets a plan, the plan never scores worse than the one with just
+  the forced retunings, for the same survey and other options.
 - If `is_best` is true, no plan that keeps the rules, the cap and the limit scores higher. The
   command then says that no plan scores higher. "This is the best plan found" makes no such promise.
 
@@ -215,9 +221,11 @@ Where the proofs stop:
 Also only tested, mostly against a slow model:
 - That a change of at most 200,000 plans is tried in full, and how good annealing's plans are.
 - That a limited plan never scores worse than the one made without a limit, if that fits, and how
-  well a large change spends its limit. The time that a limit adds was only measured by hand.
+  well a large change spends its limit. The time that a limit or a second search adds was only
+  measured by hand.
 - That a cap that every listed channel fits gives the very same plan as no cap.
-- That several new radios are fitted in without needlessly retuning their neighbors.
+- How good the forced plan is, when several radios are new or forced. That's what keeps them from
+  needlessly retuning their neighbors.
 - That a part of the building that's out of earshot of the rest isn't made worse for their sake.
 - That the effort and the seed affect the search, and that the same ones give the same plan.
 - That interferers are listed strongest first, and which mistake a bad survey is refused for.

@@ -271,27 +271,34 @@ pub fn plan(survey: Survey, tuning: Tuning = Tuning {}) -> Plan fails Mistake | 
     }
   }
 
+  // Any other plan is held to a floor that's the same under every limit, and the plan with just the
+  // forced retunings is that floor. `more_retunings_never_score_worse` rests on this.
+  claim if succeeds {
+    start = starting_board(survey.radios, choices.for_each_radio(survey, cap), tuning.client_dbm)
+    result.is_best == search.has_few_plans(start)
+      and if not result.is_best {
+        floors = search.Floors(start, tuning.effort, tuning.seed)
+        floor = problem.score(problem.plan_of(floors.forced))
+        score = problem.score(result.chosen())
+        if tuning.max_retunes is some(:forced) { score == floor } else { score >= floor }
+      }
+  }
+
   survey.validate()
   allowed = choices.for_each_radio(survey, tuning.max_width)
   most = tuning.max_retunes.map(given => limit.resolve(given, survey, tuning.max_width))
 
-  var board = Board(survey.radios, allowed, tuning.client_dbm)
+  board = starting_board(survey.radios, allowed, tuning.client_dbm)
   prove identical(board.problem(), problem)
   prove every today: List<Channel> {
     if is_today(survey, cap, today) { today == board.plan }
   }
 
-  // A radio that needs a setting starts on an arbitrary one, which nobody should move to avoid.
-  // So those radios are fitted in first, around the others.
-  to_fit = newcomers(survey.radios, allowed)
-  spec start = board.plan
-  prove every at, channel in start { problem.choices[at].has(channel) }
-  search.climb(edit board, to_fit)
   prove every newcomer: Int, rival: List<Channel> {
     if is_today_but_for(survey, cap, newcomer, rival) { board.score >= problem.score(rival) }
   } by {
     if is_today_but_for(survey, cap, newcomer, rival) {
-      prove every at in 0..rival.size { at == newcomer or start[at] == rival[at] }
+      prove every at in 0..rival.size { at == newcomer or board.plan[at] == rival[at] }
       if 0 <= newcomer < rival.size {
         prove rival == board.plan.with_item_at(newcomer, rival[newcomer])
       }
@@ -377,6 +384,25 @@ pub fn compare(survey: Survey, tuning: Tuning = Tuning {}) -> Comparison fails M
   })
 
   Comparison { plan: found, changes }
+}
+
+// A radio that needs a setting starts on an arbitrary one, which nobody should move to avoid. So
+// those radios are fitted in first, around the others.
+fn starting_board(radios: [Radio], allowed: [List<Channel>], client_dbm: Dbm) -> Board {
+  proved require allowed.size == radios.size and has_distinct_names(radios)
+  proved require every radio in radios { not radio.hears.has(radio.name) }
+  claim identical(result.problem(), Problem { radios, choices: allowed, client_dbm })
+  claim every at, radio in radios {
+    if allowed[at].any(channel => is_current(radio, channel)) {
+      is_current(radio, result.plan[at])
+    } else {
+      search.is_at_best(result.problem(), result.plan, at)
+    }
+  }
+
+  var board = Board(radios, allowed, client_dbm)
+  search.climb(edit board, newcomers(radios, allowed))
+  board
 }
 
 // The radios that have no current setting among their allowed channels.

@@ -103,6 +103,11 @@ pub spec fn Problem.reaches(self, picks: [Size], score: Int) -> Bool {
   @has_picks(picks) and @score(@plan_of(picks)) >= score
 }
 
+// These picks score at least as well as the rival ones.
+pub spec fn Problem.matches(self, picks: [Size], rival: [Size]) -> Bool {
+  @has_picks(rival) and @reaches(picks, @score(@plan_of(rival)))
+}
+
 pub spec fn Problem.fits(self, picks: [Size], limit: Size?) -> Bool {
   @has_picks(picks) and @is_within(@plan_of(picks), limit)
 }
@@ -131,6 +136,10 @@ pub proof fn best_beats_any_plan(
   rival_picks =
     range_list(0, rival.size).map(at => Size(problem.choices[at].find(rival[at]) else 0))
   prove problem.has_picks(rival_picks) and problem.plan_of(rival_picks) == rival
+
+  // `is_best` speaks of picks that fit, and these do.
+  prove problem.fits(rival_picks, limit)
+  prove problem.reaches(picks, problem.score(problem.plan_of(rival_picks)))
 }
 
 // A move only changes whether that one radio is retuned.

@@ -31,6 +31,13 @@ pub fn find(take board: Board, effort: u32, seed: Int, limit: Size? = none) -> F
     beats_any_move(board.problem(), board.plan, result.picks)
   }
 
+  claim result.is_best == has_few_plans(board)
+  claim if not result.is_best {
+    floor = Floors(board, effort, seed).forced
+    board.problem().matches(result.picks, floor)
+      and if limit is some(most) and most == board.retunings { result.picks == floor }
+  }
+
   if has_few_plans(board) { return Found { picks: try_all(board, limit), is_best: true } }
 
   floors = Floors(board, effort, seed)
@@ -45,10 +52,15 @@ pub fn find(take board: Board, effort: u32, seed: Int, limit: Size? = none) -> F
 
 // The plans for the tightest limit and for none. Every run finds the same two, whatever its own
 // limit, and does at least as well as each one that fits it.
-data Floors { forced: List<Size>, unlimited: List<Size> }
+pub data Floors { forced: List<Size>, unlimited: List<Size> }
 
 // The board has to start with its new and forced radios fitted in, and no other retuned.
-fn Floors.new(take board: Board, effort: u32, seed: Int) -> Floors {
+pub fn Floors.new(take board: Board, effort: u32, seed: Int) -> Floors {
+  spec problem = (old board).problem()
+  claim problem.fits(result.forced, Size((old board).retunings))
+  claim problem.reaches(result.forced, (old board).score)
+  claim problem.matches(result.unlimited, result.forced)
+
   first = Floors { forced: board.picks(), unlimited: improve(board, effort, seed) }
 
   // A lone new or forced radio has been given its best choice already.
@@ -138,7 +150,7 @@ fn changed_groups(board: Board, before: [Size]) -> Map<Size, List<Size>> {
   groups
 }
 
-fn has_few_plans(board: Board) -> Bool {
+pub fn has_few_plans(board: Board) -> Bool {
   var count = 1
   for radio in 0..board.radio_count() {
     count *= board.choice_count(radio)

@@ -59,6 +59,7 @@ fn improve_within(
   spec problem = (old board).problem()
   proved require board.retunings <= limit
   claim problem.reaches(result, (old board).score) and problem.fits(result, limit)
+  claim if problem.fits(floors.forced, limit) { problem.matches(result, floors.forced) }
   claim if (old board).retunings < limit { beats_any_move(problem, (old board).plan, result) }
 
   budget = Budget(board, limit, floors.forced)
@@ -67,7 +68,6 @@ fn improve_within(
   var best = Best { picks: board.picks(), score: board.score }
   moves = make_best_move(edit board, movable)
   best.keep_if_better(board, limit)
-  spec floor = best.score
 
   // Building up from today's settings suits changes that each pay alone.
   spend_on(edit board, budget, moves)
@@ -75,6 +75,7 @@ fn improve_within(
 
   move_all(edit board, floors.forced)
   best.keep_if_better(board, limit)
+  spec floor = best.score
   move_all(edit board, floors.unlimited)
   best.keep_if_better(board, limit)
   work_per_round = work_for_round(board, movable, has_spare)
@@ -139,8 +140,11 @@ spec fn is_matched(board: Board, radio: Int, moves: [Move]) -> Bool {
 
 fn move_all(edit board: Board, picks: [Size]) {
   claim identical(board.problem(), (old board).problem())
+  claim if board.problem().has_picks(picks) { board.plan == board.problem().plan_of(picks) }
 
   for radio, pick in picks {
+    invariant every done in 0..radio { board.pick(done) == picks[done] }
+
     if pick != board.pick(radio) { board.move(radio, pick) }
   }
 }
