@@ -1,10 +1,10 @@
 // These tests run the real main on a simulated machine.
-import channel_planner { Channel, Plan }
+import channel_planner { Channel, Mhz, Plan, Range }
 import random
 import server/scenarios { CommandResult, run_command, start_command }
 import ../model
 import ../samples {
-  channel, mixed_survey, narrow_survey, nested_survey, pinned, radio, radio_on, range,
+  channel, corridor, mixed_survey, narrow_survey, nested_survey, pinned, radio, radio_on, range,
   survey_with_ban,
 }
 
@@ -365,6 +365,32 @@ test "a cap that no clear channel fits is reported as a conflict, with no plan" 
     result = run_on(survey, "--max-width 20 --json")
     expect result.exit_code == 1
     expect json.parse(result.stdout).at("conflicts").item(0).at("message").text() == message
+  })
+}
+
+// A new radio, four channels from 5170 to 5250 MHz, and this ban.
+fn banning(low: Mhz, high: Mhz) -> Survey {
+  Survey { ..corridor(1, 4, 1), forbidden: [Range { low, high }] }
+}
+
+test "a ban that was typed in GHz is refused" with scenarios {
+  reason = "ends below 100 MHz: frequencies are in MHz"
+  with_tool(() => {
+    expect run_on(banning(5.17, 5.225), each("", "--json", "--compare"))
+      == refused("bad survey: the forbidden range 5.17 to 5.225 MHz {reason}")
+    expect run_on(banning(0, 99.999), "")
+      == refused("bad survey: the forbidden range 0 to 99.999 MHz {reason}")
+  })
+}
+
+test "a ban that could be in MHz is taken as it is" with scenarios {
+  low_channel = Channel { number: 1, width: 2, range: range(902, 904) }
+  with_tool(() => {
+    expect first_row(banning(5170, 5225), "") == "r0 48 20 MHz changed none"
+    expect first_row(banning(0, 100), "") == "r0 36 20 MHz changed none"
+    expect first_row(banning(2474, 2500), "") == "r0 36 20 MHz changed none"
+    expect first_row(Survey { ..banning(5.17, 5.225), channels: [low_channel] }, "")
+      == "r0 1 2 MHz changed none"
   })
 }
 
