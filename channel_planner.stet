@@ -234,6 +234,13 @@ pub fn plan(survey: Survey, tuning: Tuning = Tuning {}) -> Plan fails Mistake | 
     }
   }
 
+  // A ban that may have been typed in GHz would ban nothing, so it never gets a plan.
+  claim every banned in survey.forbidden {
+    every channel in survey.channels {
+      if banned.high < 100 and channel.range.low >= 1000 { fails Mistake(_) }
+    }
+  }
+
   // If today's settings are allowed, the plan never scores worse than they do.
   spec problem = problem_of(survey, tuning)
   claim if succeeds {
