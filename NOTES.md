@@ -18,6 +18,7 @@
 10. The planner never chooses a channel wider than my cap.
 11. Allowing more retunings than the forced ones never gets me a worse score than allowing just
     those.
+12. A survey with a ban that ends below 100 MHz, and a channel from 1,000 MHz up, never gets a plan.
 
 ## Other rules
 - A channel's range is taken as it's given, and isn't checked against its width.

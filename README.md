@@ -99,6 +99,10 @@ MHz, and a frequency has up to three decimals. Unknown and repeated fields are r
 it leaves out isn't heard, whatever that radio hears in return. A `band` is any label, and a radio
 only gets channels with the same label, or with none if it has none.
 
+A forbidden range whose `high` is below 100 is a mistake, if any channel's `low` is 1,000 or more,
+since a ban that's typed in GHz would ban nothing. Any other mistake is reported ahead of it. No
+other slip of units is caught.
+
 A *conflict* is a radio that has to stay where it is, but whose setting touches a forbidden range,
 isn't among its band's channels or is missing. It's also a radio to replan whose band has no clear
 channel, or none that fits the cap. The planner lists them all, and offers no plan.
@@ -179,7 +183,8 @@ Proved of `plan`, for every survey, tuning, limit and cap on which it finishes w
   changed exactly when its channel or its width is new.
 - No radio that's being replanned ends up wider than the cap.
 - No plan retunes more radios than the limit.
-- A survey with a mistake, such as a radio that's listed twice, always fails with a `Mistake`.
+- A survey with a mistake, such as a radio that's listed twice, always fails with a `Mistake`. So
+  does any with a ban that ends below 100 MHz and a channel from 1,000 MHz up.
 - Otherwise, if some radios have no allowed channel, there's no plan. The conflicts name just those
   radios, once each and in order, with a true reason. So a pin on a forbidden frequency is named.
 - Otherwise, if more retunings are forced than the limit allows, there's no plan. The conflicts name

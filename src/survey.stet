@@ -45,6 +45,7 @@ pub type Mistake =
   | hears_itself(Text)
   | hears_unknown(listener: Text, source: Text)
   | replans_unknown(Text)
+  | ban_too_low(Range)  // It's so far below the channels that it was probably typed in GHz.
 
 pub Mistake is Shown {
   fn text(self) -> Text {
@@ -54,6 +55,8 @@ pub Mistake is Shown {
       :hears_itself(name) => "{name} hears itself"
       :hears_unknown(listener, source) => "{listener} hears {source}, which isn't among the radios"
       :replans_unknown(name) => "replan names {name}, which isn't among the radios"
+      :ban_too_low(range) =>
+        "the forbidden range {range} ends below 100 MHz: frequencies are in MHz"
     }
   }
 }
@@ -95,6 +98,11 @@ spec fn hears_only_others(radios: [Radio], radio: Radio) -> Bool {
   every source, _ in radio.hears { source != radio.name and has_name(radios, source) }
 }
 
+spec fn has_bans_in_mhz(survey: Survey) -> Bool {
+  (every channel in survey.channels { channel.range.low < 1000 })
+    or (every banned in survey.forbidden { banned.high >= 100 })
+}
+
 pub spec fn Survey.is_valid(self) -> Bool {
   has_distinct_settings(@channels)
     and has_distinct_names(@radios)
@@ -102,6 +110,7 @@ pub spec fn Survey.is_valid(self) -> Bool {
     and (if @replan is some(names) {
       every name in names { has_name(@radios, name) }
     })
+    and has_bans_in_mhz(self)
 }
 
 // Fails with the survey's first mistake, if it has any.
@@ -119,9 +128,21 @@ pub fn Survey.validate(self) fails Mistake {
     }
   }
 
-  requested = @replan else return
-  for name in requested {
-    if not names.has(name) { fail Mistake.replans_unknown(name) }
+  if @replan is some(requested) {
+    for name in requested {
+      if not names.has(name) { fail Mistake.replans_unknown(name) }
+    }
+  }
+
+  check_bans(@forbidden, @channels)
+}
+
+// A ban that's typed in GHz would ban nothing. Its unit isn't guessed, since a wrong guess would
+// be just as silent.
+fn check_bans(forbidden: [Range], channels: [Channel]) {
+  if not channels.any(channel => channel.range.low >= 1000) { return }
+  if forbidden.first_where(range => range.high < 100) is some(range) {
+    fail Mistake.ban_too_low(range)
   }
 }
 

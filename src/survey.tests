@@ -1,3 +1,5 @@
+import ./samples { radio, range, survey_of }
+
 const sample = """
   \{
     "channels": [
@@ -37,6 +39,35 @@ test "names have to be distinct and known" {
 test "a setting has one range in each band" {
   expect refusal(`"width": 40`, `"width": 20`) == "channel 36 at 20 MHz in band 5 is listed twice"
   expect refusal(`"5", "channel": 36, "width": 40`, `"6", "channel": 36, "width": 20`) is none
+}
+
+test "the first ban below 100 MHz is a mistake, if any channel is from 1,000 MHz up" {
+  bans = [range(0, 100), range(5, 6), range(2, 3)]
+  var survey = survey_of([radio("a")], bans)
+  survey.replan = each(none, some(Set.of(["a"])))
+  survey.channels = [Channel { number: 1, width: 2, range: Range { low: 999.999, high: 1002 } }]
+  survey.validate()
+
+  survey.channels.push(Channel { band: "unused", number: 1, width: 2, range: range(1000, 1002) })
+  expect survey.validate() fails :ban_too_low(Range { low: 5, high: 6 })
+}
+
+test "any other mistake is reported ahead of such a ban" {
+  (from, to) = each(
+    (`"width": 40`, `"width": 20`),
+    (`"name": "lab"`, `"name": "hall"`),
+    (`"hall": -`, `"lab": -`),
+    (`"hall": -`, `"hal": -`),
+    (`["lab"]`, `["lap"]`),
+  )
+  var survey = Survey.from_json(sample.replace(from, to))
+  survey.forbidden.push(range(5, 6))
+  survey.validate() catch mistake {
+    expect refusal(from, to) == "{mistake}"
+    return
+  }
+
+  panic("the survey has two mistakes")
 }
 
 test "a field that's misspelled, repeated, missing or out of range is refused" {
