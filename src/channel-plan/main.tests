@@ -1,5 +1,5 @@
 // These tests run the real main on a simulated machine.
-import channel_planner { Channel, Mhz, Plan, Range }
+import channel_planner { Channel, Mhz, Plan, Radio, Range }
 import random
 import server/scenarios { CommandResult, run_command, start_command }
 import ../model
@@ -391,6 +391,29 @@ test "a ban that could be in MHz is taken as it is" with scenarios {
     expect first_row(banning(2474, 2500), "") == "r0 36 20 MHz changed none"
     expect first_row(Survey { ..banning(5.17, 5.225), channels: [low_channel] }, "")
       == "r0 1 2 MHz changed none"
+  })
+}
+
+// The channels are all in band 5, and the one radio is new and in this band.
+fn lab_in(band: Str, forbidden: [Range] = []) -> Survey {
+  channels = corridor(0, 4, 0).channels.map(listed => Channel { ..listed, band: "5" })
+  Survey { channels, forbidden: copy forbidden, radios: [Radio { name: "lab", band }] }
+}
+
+fn lab_is_stuck(reason: Str) -> CommandResult {
+  conflict = "channel-plan: conflict: lab is being replanned, but {reason}\n"
+  CommandResult { exit_code: 1, stderr: conflict + "channel-plan: no plan can keep the rules\n" }
+}
+
+test "a band with no channels isn't blamed on the bans, or on the cap" with scenarios {
+  arguments = each("", "--max-width 10")
+  all_banned = [range(5000, 6000)]
+  with_tool(() => {
+    expect run_on(lab_in("5g"), arguments) == lab_is_stuck("no channel is listed in band 5g")
+    expect run_on(lab_in(""), arguments) == lab_is_stuck("no channel is listed without a band")
+    expect run_on(lab_in("5g", all_banned), arguments) == run_on(lab_in("5g"), arguments)
+    expect run_on(lab_in("5", all_banned), arguments)
+      == lab_is_stuck("no channel in band 5 is clear of the forbidden ranges")
   })
 }
 
