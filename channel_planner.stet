@@ -127,6 +127,10 @@ spec fn is_pinned_on_a_ban(survey: Survey, radio: Radio) -> Bool {
   }
 }
 
+spec fn has_banned_channel(survey: Survey, band: Str) -> Bool {
+  any channel in survey.channels { channel.band == band and not is_clear(survey, channel.range) }
+}
+
 spec fn problem_of(survey: Survey, tuning: Tuning) -> Problem {
   Problem {
     radios: survey.radios,
@@ -230,6 +234,15 @@ pub fn plan(survey: Survey, tuning: Tuning = Tuning {}) -> Plan fails Mistake | 
       if is_pinned_on_a_ban(survey, radio) {
         fails Conflicts(conflicts)
           and any conflict in conflicts.all { conflict.radio == radio.name }
+      }
+    }
+  }
+
+  // A conflict only blames the forbidden ranges if one touches a channel of that radio's band.
+  claim if fails Conflicts(conflicts) {
+    every conflict in conflicts.all {
+      if conflict.cause is :no_clear_channel | :forbidden(_, _) {
+        has_banned_channel(survey, conflict.band)
       }
     }
   }

@@ -92,6 +92,7 @@ spec fn is_true_of(survey: Survey, cap: Width?, radio: Radio, cause: Cause) -> B
       and survey.forbidden.has(by)
       and max(by.low, channel.range.low) <= min(by.high, channel.range.high)
     :no_clear_channel => not must_stay(survey, radio)
+      and (any channel in survey.channels { channel.band == radio.band })
       and (every channel in survey.channels {
         channel.band != radio.band or not is_clear(survey, channel.range)
       })
