@@ -19,6 +19,7 @@
 11. Allowing more retunings than the forced ones never gets me a worse score than allowing just
     those.
 12. A survey with a ban that ends below 100 MHz, and a channel from 1,000 MHz up, never gets a plan.
+13. A conflict only blames the forbidden ranges if one touches a channel of that radio's band.
 
 ## Other rules
 - A channel's range is taken as it's given, and isn't checked against its width.
@@ -46,5 +47,6 @@
 - A radio that's pinned or outside the change is no conflict for being wider than the cap, and gets
   no warning.
 - A cap is written in digits alone, however many. So `+40` is a bad option, and `040` is 40.
-- A radio whose band has no clear channel of any width gets that conflict, and not the cap's.
+- A radio whose band has no listed channel, or no clear one of any width, gets that conflict, and
+  not the cap's.
 - A setting that's too wide is still listed, so a comparison knows its `before`.

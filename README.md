@@ -104,8 +104,8 @@ since a ban that's typed in GHz would ban nothing. Any other mistake is reported
 other slip of units is caught.
 
 A *conflict* is a radio that has to stay where it is, but whose setting touches a forbidden range,
-isn't among its band's channels or is missing. It's also a radio to replan whose band has no clear
-channel, or none that fits the cap. The planner lists them all, and offers no plan.
+isn't among its band's channels or is missing. It's also a radio to replan whose band has no listed
+channel, no clear one, or none that fits the cap. The planner lists them all, and offers no plan.
 
 ## The library
 
@@ -186,7 +186,8 @@ Proved of `plan`, for every survey, tuning, limit and cap on which it finishes w
 - A survey with a mistake, such as a radio that's listed twice, always fails with a `Mistake`. So
   does any with a ban that ends below 100 MHz and a channel from 1,000 MHz up.
 - Otherwise, if some radios have no allowed channel, there's no plan. The conflicts name just those
-  radios, once each and in order, with a true reason. So a pin on a forbidden frequency is named.
+  radios, once each and in order, with a true reason. So a pin on a forbidden frequency is named,
+  and the forbidden ranges are only blamed if one touches a channel of that radio's band.
 - Otherwise, if more retunings are forced than the limit allows, there's no plan. The conflicts name
   just the forced radios, in order, each with the number forced and the limit.
 - Every other survey gets a plan. So there's one whenever any could keep the rules, the cap and the

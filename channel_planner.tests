@@ -67,6 +67,16 @@ test "there's no plan for a broken pin or a mistaken survey" {
   expect plan(survey_of([radio("a", [("b", -50.0)])])) fails :hears_unknown(_, _)
 }
 
+test "a caller can tell a band with no channels from one that's all forbidden" {
+  survey = survey_of([Radio { name: "a", band: "5g" }, radio("b")], [range(5000, 6000)])
+  _ = plan(survey) catch Conflicts(found) {
+    expect found.all.map(conflict => conflict.cause) == [Cause.no_listed_channel, :no_clear_channel]
+    return
+  }
+
+  panic("neither radio has a channel")
+}
+
 test "a plan keeps the model's rules, and reports the model's interference" (seed: Int) {
   var rng = random.new(seed)
   survey = model.ruled_survey(edit rng, 1 + rng.below(6), 1 + rng.below(5))

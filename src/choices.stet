@@ -16,6 +16,7 @@ pub type Cause =
   | no_setting
   | unlisted_setting(Setting)
   | forbidden(channel: Channel, by: Range)
+  | no_listed_channel  // Its band has no channels at all.
   | no_clear_channel
   | over_cap(Width)  // Its band has clear channels, but they're all wider than this.
   | over_limit(forced: Size, limit: Size)  // More retunings are forced than the limit allows.
@@ -30,6 +31,8 @@ pub Conflict is Shown {
       :unlisted_setting(setting) => "{setting} isn't among the channels{in_band(@band)}"
       :forbidden(channel, by) =>
         "{channel.setting()} ({channel.range}) touches the forbidden range {by}"
+      :no_listed_channel if @band.is_empty() => "no channel is listed without a band"
+      :no_listed_channel => "no channel is listed in band {@band}"
       :no_clear_channel => "no channel{in_band(@band)} is clear of the forbidden ranges"
       :over_cap(cap) => "no clear channel is narrow enough{in_band(@band)}: the cap is {cap} MHz"
       :over_limit(forced, limit) => {
@@ -91,6 +94,8 @@ spec fn is_true_of(survey: Survey, cap: Width?, radio: Radio, cause: Cause) -> B
       and is_current(radio, channel)
       and survey.forbidden.has(by)
       and max(by.low, channel.range.low) <= min(by.high, channel.range.high)
+    :no_listed_channel => not must_stay(survey, radio)
+      and (every channel in survey.channels { channel.band != radio.band })
     :no_clear_channel => not must_stay(survey, radio)
       and (any channel in survey.channels { channel.band == radio.band })
       and (every channel in survey.channels {
@@ -205,8 +210,9 @@ fn explain(survey: Survey, cap: Width?, radio: Radio) -> Conflict {
   Conflict { radio: radio.name, band: radio.band, role, cause }
 }
 
-// The cap is only to blame if the radio would have a channel without it.
+// The bans or the cap are only to blame if the radio would have a channel without them.
 fn why_it_cannot_move(survey: Survey, cap: Width?, radio: Radio) -> Cause {
+  if not survey.channels.any(channel => channel.band == radio.band) { return :no_listed_channel }
   most = cap else return :no_clear_channel
   if allowed_channels(survey, none, radio).is_empty() { :no_clear_channel } else { :over_cap(most) }
 }

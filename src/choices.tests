@@ -49,17 +49,21 @@ test "every conflict is reported, with its cause" {
     radio_on("b", 48, 20),
     pinned("c", 36, 40),
     radio("d"),
-    Radio { name: "e", band: "6" },
+    Radio { name: "e", band: "7" },
+    Radio { name: "f", band: "6" },
   ]
 
-  survey = Survey { ..survey_of(radios, [range(1, 2), range(5240, 5300)]), replan: Set.of(["e"]) }
+  var survey = survey_of(radios, [range(1, 2), range(5240, 5300)])
+  survey.replan = Set.of(["e", "f"])
+  survey.channels.push(Channel { ..channel(52, 20), band: "6" })
   banned = "touches the forbidden range 5240 to 5300 MHz"
   expect conflicts(survey) == [
     "a is pinned, but channel 42 at 80 MHz (5170 to 5250 MHz) {banned}",
     "b is outside the change, but channel 48 at 20 MHz (5230 to 5250 MHz) {banned}",
     "c is pinned, but channel 36 at 40 MHz isn't among the channels",
     "d is outside the change, but it has no current setting to keep",
-    "e is being replanned, but no channel in band 6 is clear of the forbidden ranges",
+    "e is being replanned, but no channel is listed in band 7",
+    "f is being replanned, but no channel in band 6 is clear of the forbidden ranges",
   ]
 }
 
