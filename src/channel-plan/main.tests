@@ -111,6 +111,20 @@ test "bad input exits with 2, and says what's wrong" with scenarios {
   })
 }
 
+test "a bad reading names the radio that's heard" with scenarios {
+  (reading, reason) = each(
+    ("55", "must be from -200 to 30 dBm"),
+    (`"loud"`, "must be a number"),
+    (`-70,"cafe":-71`, "appears twice"),
+  )
+  radios = [radio("lab", [("hall", -60.0), ("cafe", -70.0)]), radio("hall"), radio("cafe")]
+  input = json.encode(Survey { ..corridor(0, 4, 0), radios }).replace("-70", reading)
+  with_tool(() => {
+    expect run_command("", input: input)
+      == refused(`bad survey: "radios[0].hears.*": ` + "the reading of cafe {reason}")
+  })
+}
+
 test "strong clients get wider channels" with scenarios {
   with_tool(() => {
     expect run_command("office.json --client-dbm 0").stdout.contains("cafe        42  80 MHz")
