@@ -1,3 +1,4 @@
+import random
 import ./samples { radio, range, survey_of }
 
 const sample = """
@@ -84,4 +85,68 @@ test "a field that's misspelled, repeated, missing or out of range is refused" {
     (`"name": "hall"`, `"name": ""`),
   )
   expect Survey.from_json(sample.replace(from, to)) fails json.Error { .. }
+}
+
+// Pieces of a radio's name, as JSON may write them and as a message should show them.
+const name_pieces: List<(Text, Text)> = [
+  ("a", "a"),
+  (`\u0062`, "b"),
+  ("é", "é"),
+  (`\u00e9`, "é"),
+  (`\ud83d\udce1`, "📡"),
+  (" : ", " : "),
+  (".hears.*, [0]", ".hears.*, [0]"),
+  ("x".repeat(120), "x".repeat(120)),
+  (`\"`, `\x22`),
+  (`\\`, `\x5c`),
+  (`\n`, `\x0a`),
+  (`\u001b`, `\x1b`),
+]
+
+const bad_readings: List<(Text, Text)> = [
+  ("30.1", "must be from -200 to 30 dBm"),
+  ("-201", "must be from -200 to 30 dBm"),
+  (`"NaN"`, "must be from -200 to 30 dBm"),
+  ("1e999", "is out of range"),
+  ("null", "is null"),
+  (`"loud"`, "must be a number"),
+  ("true", "must be a number"),
+  ("[-70]", "must be a number"),
+  (`{"other": -70}`, "must be a number"),
+]
+
+test "any bad reading is named in full, and on one line, however it's written" (seed: Int) {
+  var rng = random.new(seed), written = "heard", shown = "heard"
+  for _ in 0..rng.below(5) {
+    piece = name_pieces[rng.below(name_pieces.size)]
+    written.add(piece.0)
+    shown.add(piece.1)
+  }
+
+  gap = ["", " ", "\t\r\n "][rng.below(3)]
+  key = "\"{written}\"{gap}:{gap}"
+  (value, reason) = if rng.chance(0.2) {
+    ("-70,{gap}{key}-71", Text("appears twice"))
+  } else {
+    bad_readings[rng.below(bad_readings.size)]
+  }
+
+  var readings = List.filled_by(rng.below(4), at => "\"other{at}\": -60")
+  readings.insert(rng.below(readings.size + 1), key + value)
+  var radios = List.filled_by(rng.below(12), at => "\{\"name\": \"other{at}\"}")
+  place = "radios[{radios.size}].hears"
+  radios.push(`{"name": "lab", "hears": {` + readings.join(",{gap}") + "}}")
+  byte_order_mark = if rng.chance(0.2) { "\u{feff}" } else { "" }
+  text = byte_order_mark + `{"channels": [], "forbidden": [], "radios": [` + radios.join(",") + "]}"
+
+  _ = Survey.from_json(text) catch e {
+    message = "{e}"
+    expect message.contains(shown) and not message.contains("other")
+    expect message.contains(place) and message.ends_with(reason)
+    expect message.contains(", line ") == gap.contains("\n")
+    expect message.bytes.all(byte => byte >= ' ')
+    return
+  }
+
+  panic("the reading is bad")
 }
