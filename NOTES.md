@@ -32,6 +32,8 @@
 - Channels that only share an edge don't interfere with each other.
 - A survey has a mistake if it lists a radio or a band's channel and width twice, if a radio hears
   itself, or if it names a radio that isn't listed. Only the first mistake is reported.
+- A reading that isn't JSON at all, such as a bare `NaN`, is a syntax error. Its message gives the
+  place in the file, and names no radio.
 - A part of the building that's out of earshot of the rest, such as a band, is only retuned if that
   raises its own score, or if one of its radios needs a new setting.
 - The same survey and options always give the same plan.

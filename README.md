@@ -96,8 +96,9 @@ MHz, and a frequency has up to three decimals. Unknown and repeated fields are r
 | `replan` | The names of the radios to change. Leave it out to change all that aren't pinned. |
 
 `hears` says how strongly *this* radio receives each other one, from -200 to 30 dBm. A radio that
-it leaves out isn't heard, whatever that radio hears in return. A `band` is any label, and a radio
-only gets channels with the same label, or with none if it has none.
+it leaves out isn't heard, whatever that radio hears in return. If a reading is out of range, isn't
+a number or is repeated, the message names the radio that's heard. A `band` is any label, and a
+radio only gets channels with the same label, or with none if it has none.
 
 A forbidden range whose `high` is below 100 is a mistake, if any channel's `low` is 1,000 or more,
 since a ban that's typed in GHz would ban nothing. Any other mistake is reported ahead of it. No

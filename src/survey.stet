@@ -73,7 +73,24 @@ pub fn in_band(band: Str) -> Text {
 pub fn Channel.setting(self) -> Setting { Setting { channel: @number, width: @width } }
 
 // Reads a survey file. Unknown fields are refused, since a misspelled "pinned" would free a radio.
-pub fn Survey.from_json(text: [u8]) -> Survey fails json.Error { json.decode_strict<Survey>(text) }
+pub fn Survey.from_json(text: [u8]) -> Survey fails json.Error {
+  json.decode_strict<Survey>(text) catch e {
+    source = misread_source(text, e) else fail e
+    fail json.Error { ..e, reason: "the reading of {source} {e.reason}" }
+  }
+}
+
+// The radio that's heard, if the error is in a reading. The error's message hides that name, and
+// its `path` has it cut short and still escaped, so it's read from the text before the value.
+fn misread_source(text: [u8], error: json.Error) -> Text? {
+  if not error.logged_path().contains(".hears.*") { return none }
+
+  // Any quote inside the name follows a backslash.
+  close = try text[..try error.offset].find_last('"')
+  var open = try text[..close].find_last('"')
+  while text[..open].ends_with(`\`) { open = try text[..open].find_last('"') }
+  json.unquote(try text[open..close + 1].utf8())
+}
 
 spec fn has_name(radios: [Radio], name: Str) -> Bool {
   any radio in radios { radio.name == name }

@@ -104,8 +104,9 @@ test "bad input exits with 2, and says what's wrong" with scenarios {
     expect run_command("x") == refused(`"x": no such file or folder`)
     expect run_edited(`"lab": -55`, `"lap": -55`)
       == refused("bad survey: lobby hears lap, which isn't among the radios")
-    expect run_edited("-55", "55")
-      == refused(`bad survey: "radios[0].hears.*, line 15": must be from -200 to 30 dBm`)
+    expect run_edited("-55", "55") == refused(
+      `bad survey: "radios[0].hears.*, line 15": the reading of lab must be from -200 to 30 dBm`
+    )
     expect run_command("office.json --client-dbm 60").exit_code == 2
     expect run_command("office.json --effort -1").exit_code == 2
   })
