@@ -40,11 +40,11 @@ pub fn find(take board: Board, effort: u32, seed: Int, limit: Size? = none) -> F
 
   if has_few_plans(board) { return Found { picks: try_all(board, limit), is_best: true } }
 
-  floors = Floors(board, effort, seed)
+  // Only the last arm needs the board again, so the others don't copy it.
   picks = match limit {
-    none => floors.unlimited
-    some(most) if most == board.retunings => floors.forced
-    some(most) => improve_within(board, most, floors, effort, seed)
+    none => Floors(board, effort, seed).unlimited
+    some(most) if most == board.retunings => Floors(board, effort, seed).forced
+    some(most) => improve_within(board, most, Floors(board, effort, seed), effort, seed)
   }
 
   Found { picks, is_best: false }
