@@ -136,7 +136,21 @@ pub fn Survey.validate(self) fails Mistake {
 
   check_channels(@channels)
   names = distinct_names(@radios)
-  for radio in @radios {
+  check_readings(@radios, names)
+  if @replan is some(requested) {
+    for name in requested {
+      if not names.has(name) { fail Mistake.replans_unknown(name) }
+    }
+  }
+
+  check_bans(self)
+}
+
+fn check_readings(radios: [Radio], names: Set<Text>) {
+  proved require every name: Text { names.has(name) == has_name(radios, name) }
+  claim succeeds == every radio in radios { hears_only_others(radios, radio) }
+
+  for radio in radios {
     for source, _ in radio.hears {
       if source == radio.name { fail Mistake.hears_itself(source) }
       if not names.has(source) {
@@ -144,21 +158,15 @@ pub fn Survey.validate(self) fails Mistake {
       }
     }
   }
-
-  if @replan is some(requested) {
-    for name in requested {
-      if not names.has(name) { fail Mistake.replans_unknown(name) }
-    }
-  }
-
-  check_bans(@forbidden, @channels)
 }
 
 // A ban that's typed in GHz would ban nothing. Its unit isn't guessed, since a wrong guess would
 // be just as silent.
-fn check_bans(forbidden: [Range], channels: [Channel]) {
-  if not channels.any(channel => channel.range.low >= 1000) { return }
-  if forbidden.first_where(range => range.high < 100) is some(range) {
+fn check_bans(survey: Survey) {
+  claim succeeds == has_bans_in_mhz(survey)
+
+  if not survey.channels.any(channel => channel.range.low >= 1000) { return }
+  if survey.forbidden.first_where(range => range.high < 100) is some(range) {
     fail Mistake.ban_too_low(range)
   }
 }
