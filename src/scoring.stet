@@ -139,7 +139,6 @@ pub proof fn best_beats_any_plan(
 
   // `is_best` speaks of picks that fit, and these do.
   prove problem.fits(rival_picks, limit)
-  prove problem.reaches(picks, problem.score(problem.plan_of(rival_picks)))
 }
 
 // A move only changes whether that one radio is retuned.
