@@ -10,45 +10,36 @@
    others hear of it is never averaged in or mirrored.
 6. If today's settings are allowed, the plan never scores worse than they do. If just one radio is
    new or has to move, the plan never scores worse than fitting it in and leaving the rest alone.
-7. No plan retunes more radios than my limit, and the limit costs me a plan only when more than that
-   many are forced.
-8. Rules 1 to 6 hold under any limit.
-9. A radio's `before` comes from today's settings and its own readings alone, and a figure that
-   can't be known is never shown.
-10. The planner never chooses a channel wider than my cap.
-11. Allowing more retunings than the forced ones never gets me a worse score than allowing just
-    those.
-12. A survey with a ban that ends below 100 MHz, and a channel from 1,000 MHz up, never gets a plan.
-13. A conflict only blames the forbidden ranges if one touches a channel of that radio's band.
+7. No plan retunes more radios than my limit, and every other rule holds under any limit. The limit
+   costs me a plan only when more than that many are forced.
+8. Allowing more retunings than the forced ones never gets me a worse score than allowing just
+   those.
+9. The planner never chooses a channel wider than my cap.
+10. A radio's `before` comes from today's settings and its own readings alone, and a figure that
+    can't be known is never shown.
+11. A survey with a ban that ends below 100 MHz, and a channel from 1,000 MHz up, never gets a plan.
+12. A conflict only blames the forbidden ranges if one touches a channel of that radio's band.
 
 ## Other rules
-- A channel's range is taken as it's given, and isn't checked against its width.
 - A pin wins if `replan` names the same radio. An empty `replan` changes nothing, and just reports
   today's interference.
 - Pinned radios that overlap each other aren't a conflict. Their interference is reported.
-- A radio that's being replanned may start from any setting, even an unlisted or forbidden one.
-- A new width on the same channel number is a change, and costs as much as any other retuning. A
-  radio that had no setting is shown as changed, but that costs nothing.
+- A radio whose band has no listed channel, or no clear one of any width, gets that conflict, and
+  not the cap's.
 - Channels that only share an edge don't interfere with each other.
 - A survey has a mistake if it lists a radio or a band's channel and width twice, if a radio hears
   itself, or if it names a radio that isn't listed. Only the first mistake is reported.
+- A `current` of `null` means that the radio is new. A `pinned` or a `replan` of `null` is refused,
+  and so is a `replan` that names a radio twice.
 - A reading that isn't JSON at all, such as a bare `NaN`, is a syntax error. Its message gives the
   place in the file, and names no radio.
+- The number in a limit or a cap is written in digits alone, however many. So `+40` is a bad option,
+  and `040` is 40.
 - A part of the building that's out of earshot of the rest, such as a band, is only retuned if that
   raises its own score, or if one of its radios needs a new setting.
-- The same survey and options always give the same plan.
-- A limit is written in digits alone, however many, or as `forced`. So `+3` is a bad option.
 - A limited plan is called the best within the limit just where every plan would be tried without
   one. A larger survey's is "the best plan found", even under a limit of 0.
-- A limit may make a run up to three times as slow.
-- Two or more new or forced radios may make a run up to twice as slow, for the sake of rule 11.
+- A limit may make a run up to three times as slow, and two or more new or forced radios may make it
+  up to twice as slow.
 - A comparison looks up today's setting in the radio's own band. A radio that hears one on an
   unlisted setting has an unknown `before`, however faint that one is, and whatever its band.
-- A cap only applies to the radios that are being replanned. Such a radio's setting isn't allowed
-  (rule 6) if it's too wide, and its retuning is forced, so it counts against a limit (rule 7).
-- A radio that's pinned or outside the change is no conflict for being wider than the cap, and gets
-  no warning.
-- A cap is written in digits alone, however many. So `+40` is a bad option, and `040` is 40.
-- A radio whose band has no listed channel, or no clear one of any width, gets that conflict, and
-  not the cap's.
-- A setting that's too wide is still listed, so a comparison knows its `before`.
