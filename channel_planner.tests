@@ -1,11 +1,8 @@
 import random
+import ./src/helpers { channels_of, numbers, planned, tune_to }
 import ./src/model
-import ./src/samples { narrow_survey, pinned, radio, radio_on, range, survey_by_primary, survey_of }
-
-fn Plan.channels(self) -> List<Channel> { @assignments.map(each => each.channel) }
-
-fn numbers(survey: Survey, tuning: Tuning = Tuning {}) -> List<Int> {
-  plan(survey, tuning).channels().map(channel => channel.number)
+import ./src/samples {
+  narrow_survey, pinned, quiet_rooms, radio, radio_on, range, survey_by_primary, survey_of,
 }
 
 test "a radio on its own gets the widest channel that's clear" {
@@ -90,8 +87,8 @@ test "a plan keeps the model's rules, and reports the model's interference" (see
   for at, given in found.assignments {
     expect model.allowed(survey, survey.radios[at]).has(given.channel)
     expect given.is_changed != model.is_on(survey.radios[at], given.channel)
-    expected = model.interference_mw(survey, found.channels(), at)
-    reported = given.interference_dbm.map(dbm => F64(10).pow(dbm / 10.0)) else 0.0
+    expected = model.interference_mw(survey, channels_of(found), at)
+    reported = given.interference_dbm.map(dbm => model.mw(dbm)) else 0.0
     expect (reported - expected).abs() <= 1e-9 * expected
   }
 }
@@ -101,10 +98,10 @@ test "a plan never scores worse than today's settings" (seed: Int) {
   var survey = model.open_survey(edit rng, 12, 6)
 
   // A good start and a hasty search are the likeliest to end up worse.
-  today = plan(survey, Tuning { effort: 20 }).channels()
-  for at, channel in today { survey.radios[at].current = channel.setting() }
+  today = planned(survey, Tuning { effort: 20 })
+  tune_to(edit survey, today)
 
-  expect model.score(survey, plan(survey, Tuning { effort: 1, seed }).channels())
+  expect model.score(survey, planned(survey, Tuning { effort: 1, seed }))
     >= model.score(survey, today) - model.tolerance(survey)
 }
 
@@ -113,10 +110,10 @@ test "nor does a plan with pins, bans, bands and a partial change" (seed: Int) {
   var rng = random.new(seed)
   var survey = model.lawful_survey(edit rng, each(4, 40))
   client_dbm: Dbm = if rng.chance(0.5) { -60.0 } else { -90.0 }
-  today = plan(survey, Tuning { client_dbm, effort: 10 }).channels()
-  for at, channel in today { survey.radios[at].current = channel.setting() }
+  today = planned(survey, Tuning { client_dbm, effort: 10 })
+  tune_to(edit survey, today)
 
-  found = plan(survey, Tuning { client_dbm, effort: u32(rng.below(3)), seed }).channels()
+  found = planned(survey, Tuning { client_dbm, effort: u32(rng.below(3)), seed })
   expect model.score(survey, found, client_dbm)
     >= model.score(survey, today, client_dbm) - model.tolerance(survey)
   for at, channel in found { expect model.allowed(survey, survey.radios[at]).has(channel) }
@@ -125,12 +122,12 @@ test "nor does a plan with pins, bans, bands and a partial change" (seed: Int) {
 test "nor does it score worse than fitting in the one radio that needs a setting" (seed: Int) {
   var rng = random.new(seed)
   var survey = model.open_survey(edit rng, 12, 6)
-  today = plan(survey, Tuning { effort: 20 }).channels()
-  for at, channel in today { survey.radios[at].current = channel.setting() }
+  today = planned(survey, Tuning { effort: 20 })
+  tune_to(edit survey, today)
 
   // It's new, or it's on a setting that isn't listed.
   survey.radios[rng.below(12)].current = each(none, some(Setting { channel: 99, width: 20 }))
-  found = plan(survey, Tuning { effort: 1, seed }).channels()
+  found = planned(survey, Tuning { effort: 1, seed })
   expect model.score(survey, found) >= model.score(survey, today) - model.tolerance(survey)
 }
 
@@ -145,11 +142,11 @@ test "no wing of a building pays for another's gain" (seed: Int) {
   }
 
   // Two are well planned already, and the third has much to gain.
-  var today = plan(survey, Tuning { effort: 20 }).channels()
+  var today = planned(survey, Tuning { effort: 20 })
   for at in 16..24 { today[at] = survey.channels[0] }
-  for at, channel in today { survey.radios[at].current = channel.setting() }
+  tune_to(edit survey, today)
 
-  found = plan(survey, Tuning { effort: 3, seed }).channels()
+  found = planned(survey, Tuning { effort: 3, seed })
   for first in 0..24 by 8 {
     wing = Survey { ..survey, radios: copy survey.radios[first..first + 8] }
     expect model.score(wing, found[first..first + 8])
@@ -175,11 +172,7 @@ test "a swap that helps is made, and rooms that are already quiet aren't retuned
     pinned("pin", 36, 20),
   ]
 
-  for at in 0..each(50, 1000) {
-    radios.push(radio_on("left{at}", 36, 20, [("right{at}", -50.0)]))
-    radios.push(radio_on("right{at}", 40, 20, [("left{at}", -50.0)]))
-  }
-
+  radios.append(quiet_rooms(each(50, 1000)))
   found = plan(narrow_survey(radios), Tuning { effort: 200 })
   expect found.assignments.filter(given => given.is_changed).map(given => given.radio) == ["a", "b"]
 }
@@ -199,7 +192,7 @@ test "a small change gets the best plan that there is" (seed: Int) {
   }
 
   expect found.is_best
-  expect (model.score(survey, found.channels()) - best).abs() < model.tolerance(survey)
+  expect (model.score(survey, channels_of(found)) - best).abs() < model.tolerance(survey)
 }
 
 test "a change that's too large to try in full keeps its pins and bans, and repeats" {
@@ -211,7 +204,7 @@ test "a change that's too large to try in full keeps its pins and bans, and repe
 
   found = plan(survey, Tuning { effort: 20 })
   expect not found.is_best and found == plan(survey, Tuning { effort: 20 })
-  for at, channel in found.channels() {
+  for at, channel in channels_of(found) {
     expect model.allowed(survey, survey.radios[at]).has(channel)
   }
 }

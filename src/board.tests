@@ -1,16 +1,12 @@
 import random
+import ./helpers { open_board }
 import ./model
 import ./samples { radio, radio_on, survey_by_primary, survey_of }
-import ./survey { Survey }
-
-fn open_board(survey: Survey, client_dbm: Dbm) -> Board {
-  Board(survey.radios, survey.radios.map(_ => survey.channels), client_dbm)
-}
 
 test "a radio starts on its own channel and width, or else on its first choice" {
   (number, width) = (each(36, 48), each(20, 40, 80))
   survey = survey_by_primary([radio_on("a", number, width), radio_on("b", 48, 160), radio("c")])
-  picks = open_board(survey, -60.0).picks()
+  picks = open_board(survey).picks()
   expect survey.radios[0].current == survey.channels[picks[0]].setting()
   expect picks[1..] == [0, 0]
 }
@@ -54,10 +50,10 @@ test "a faint source still counts after twenty of the loudest have come and gone
   hears: List<(Text, Dbm)> = radios.map(loud => (loud.name, 30.0))
   radios.append([radio("faint"), radio("listener", hears + [("faint", -100.0)])])
 
-  var board = open_board(survey_of(radios), -60.0)
+  var board = open_board(survey_of(radios))
   for at in 0..20 { board.move(at, 1) }
 
-  quiet = open_board(survey_of(radios[..21] + [radio("listener", [("faint", -100.0)])]), -60.0)
+  quiet = open_board(survey_of(radios[..21] + [radio("listener", [("faint", -100.0)])]))
   expect board.score == quiet.score and board.gain(20, 1) > 0
 }
 
@@ -65,7 +61,7 @@ test "after any moves, the retunings are the model's" (seed: Int) {
   var rng = random.new(seed)
   var survey = model.open_survey(edit rng, 6, 3)
   survey.radios[0] = radio_on("ap0", 99, 20)
-  var board = open_board(survey, -60.0)
+  var board = open_board(survey)
   for _ in 0..20 {
     expect board.retunings
       == model.retunings(survey, board.picks().map(pick => survey.channels[pick]))

@@ -1,25 +1,21 @@
+import ./helpers { conflicts }
 import ./samples { channel, pinned, radio, radio_on, range, survey_by_primary, survey_of }
 
-fn numbers(survey: Survey) -> List<List<Int>> {
+fn allowed_numbers(survey: Survey) -> List<List<Int>> {
   for_each_radio(survey, none).map(channels => channels.map(each => each.number))
 }
 
-fn conflicts(survey: Survey) -> List<Text> {
-  _ = for_each_radio(survey, none) catch e { return e.all.map(conflict => "{conflict}") }
-  []
-}
-
 test "a wide channel is ruled out by a ban on any part of it" {
-  expect numbers(survey_of([radio("a")], [range(5215, 5216)])) == [[36, 40, 48, 38]]
-  expect numbers(survey_of([radio("a")], [range(5175, 5175)])) == [[40, 44, 48, 46]]
-  expect numbers(survey_of([radio("a")], [range(5250, 5350)])) == [[36, 40, 44, 38]]
+  expect allowed_numbers(survey_of([radio("a")], [range(5215, 5216)])) == [[36, 40, 48, 38]]
+  expect allowed_numbers(survey_of([radio("a")], [range(5175, 5175)])) == [[40, 44, 48, 46]]
+  expect allowed_numbers(survey_of([radio("a")], [range(5250, 5350)])) == [[36, 40, 44, 38]]
 }
 
 test "a radio that's pinned or outside the change has only its own setting" {
   radios = [pinned("a", 38, 40), radio_on("b", 44, 20), radio_on("c", 44, 20)]
   survey = Survey { ..survey_of(radios), replan: Set.of(["a", "c"]) }
-  expect numbers(survey) == [[38], [44], [36, 40, 44, 48, 38, 46, 42]]
-  expect numbers(Survey { ..survey, replan: Set<Text>() }) == [[38], [44], [44]]
+  expect allowed_numbers(survey) == [[38], [44], [36, 40, 44, 48, 38, 46, 42]]
+  expect allowed_numbers(Survey { ..survey, replan: Set<Text>() }) == [[38], [44], [44]]
 }
 
 test "a pin is held to its own width, where one number has several" {
@@ -27,8 +23,9 @@ test "a pin is held to its own width, where one number has several" {
     == [[Channel { number: 36, width: 40, range: range(5170, 5210) }]]
 
   banned = "touches the forbidden range 5220 to 5221 MHz"
-  expect conflicts(survey_by_primary([pinned("a", 36, 80)], [range(5220, 5221)]))
-    == ["a is pinned, but channel 36 at 80 MHz (5170 to 5250 MHz) {banned}"]
+  expect conflicts(
+    () => for_each_radio(survey_by_primary([pinned("a", 36, 80)], [range(5220, 5221)]), none)
+  ) == ["a is pinned, but channel 36 at 80 MHz (5170 to 5250 MHz) {banned}"]
 }
 
 test "a radio only has the channels of its band" {
@@ -39,7 +36,7 @@ test "a radio only has the channels of its band" {
 
 test "a radio that's being replanned may start from any setting" {
   survey = survey_of([radio_on("a", 36, 20), radio_on("b", 99, 20)], [range(5170, 5215)])
-  expect numbers(survey) == [[48], [48]]
+  expect allowed_numbers(survey) == [[48], [48]]
 }
 
 test "every conflict is reported, with its cause" {
@@ -57,7 +54,7 @@ test "every conflict is reported, with its cause" {
   survey.replan = Set.of(["e", "f"])
   survey.channels.push(Channel { ..channel(52, 20), band: "6" })
   banned = "touches the forbidden range 5240 to 5300 MHz"
-  expect conflicts(survey) == [
+  expect conflicts(() => for_each_radio(survey, none)) == [
     "a is pinned, but channel 42 at 80 MHz (5170 to 5250 MHz) {banned}",
     "b is outside the change, but channel 48 at 20 MHz (5230 to 5250 MHz) {banned}",
     "c is pinned, but channel 36 at 40 MHz isn't among the channels",
@@ -68,6 +65,7 @@ test "every conflict is reported, with its cause" {
 }
 
 test "a pin can't borrow a setting from another band" {
-  expect conflicts(survey_of([Radio { ..pinned("a", 36, 20), band: "6" }]))
-    == ["a is pinned, but channel 36 at 20 MHz isn't among the channels in band 6"]
+  expect conflicts(
+    () => for_each_radio(survey_of([Radio { ..pinned("a", 36, 20), band: "6" }]), none)
+  ) == ["a is pinned, but channel 36 at 20 MHz isn't among the channels in band 6"]
 }

@@ -9,7 +9,7 @@ fn mhz(channel: Channel) -> (F64, F64) {
   (F64(channel.range.low.units) / 1000.0, F64(channel.range.high.units) / 1000.0)
 }
 
-fn mw(dbm: F64) -> F64 { F64(10).pow(dbm / 10.0) }
+pub fn mw(dbm: F64) -> F64 { F64(10).pow(dbm / 10.0) }
 
 pub fn is_on(radio: Radio, channel: Channel) -> Bool {
   radio.current == Setting { channel: channel.number, width: channel.width }

@@ -12,6 +12,11 @@ pub fn channel(number: Int, width: Int) -> Channel {
   Channel { number, width, range: range(center - width / 2, center + width / 2) }
 }
 
+// This many 20 MHz channels side by side: 36, 40 and so on.
+pub fn narrow_channels(count: Size) -> List<Channel> {
+  List.filled_by(count, at => channel(36 + 4 * at, 20))
+}
+
 // A survey of 5170 to 5250 MHz, as four 20 MHz channels, two of 40 and one of 80.
 pub fn survey_of(radios: [Radio], forbidden: [Range] = []) -> Survey {
   settings = [(36, 20), (40, 20), (44, 20), (48, 20), (38, 40), (46, 40), (42, 80)]
@@ -21,13 +26,12 @@ pub fn survey_of(radios: [Radio], forbidden: [Range] = []) -> Survey {
 
 // Two channels that don't overlap, 36 and 40.
 pub fn narrow_survey(radios: [Radio]) -> Survey {
-  Survey { ..survey_of(radios), channels: [channel(36, 20), channel(40, 20)] }
+  Survey { ..survey_of(radios), channels: narrow_channels(2) }
 }
 
 // The same, and channel 44, which is forbidden.
 pub fn survey_with_ban(radios: [Radio]) -> Survey {
-  channels = [channel(36, 20), channel(40, 20), channel(44, 20)]
-  Survey { ..survey_of(radios, [range(5215, 5220)]), channels }
+  Survey { ..survey_of(radios, [range(5215, 5220)]), channels: narrow_channels(3) }
 }
 
 // One channel of each width, all from 5170 MHz: 36/20, 38/40 and 42/80.
@@ -75,8 +79,39 @@ pub fn corridor(radio_count: Size, channel_count: Size, new_count: Size) -> Surv
   })
 
   for edit added in radios[..new_count] { added.current = none }
-  channels = List.filled_by(channel_count, at => channel(36 + 4 * at, 20))
-  Survey { channels, forbidden: [], radios }
+  Survey { channels: narrow_channels(channel_count), forbidden: [], radios }
+}
+
+// Each room has two radios that hear each other, on channels 36 and 40.
+pub fn quiet_rooms(count: Size) -> List<Radio> {
+  var radios = List<Radio>()
+  for at in 0..count {
+    radios.push(radio_on("left{at}", 36, 20, [("right{at}", -50.0)]))
+    radios.push(radio_on("right{at}", 40, 20, [("left{at}", -50.0)]))
+  }
+
+  radios
+}
+
+// Pairs of radios on channel 36, in which each hears its partner this strongly.
+pub fn pairs(readings: [Dbm]) -> List<Radio> {
+  var radios = List<Radio>()
+  for at, dbm in readings {
+    radios.push(radio_on("a{at + 1}", 36, 20, [("b{at + 1}", dbm)]))
+    radios.push(radio_on("b{at + 1}", 36, 20, [("a{at + 1}", dbm)]))
+  }
+
+  radios
+}
+
+// a and b gain much by swapping, and each loses by moving alone.
+pub fn crossed() -> List<Radio> {
+  [
+    radio_on("a", 36, 20, [("b", -40.0), ("p", -60.0)]),
+    radio_on("b", 40, 20, [("a", -40.0), ("q", -60.0)]),
+    pinned("p", 36, 20),
+    pinned("q", 40, 20),
+  ]
 }
 
 pub fn radio(name: Str, hears: [(Text, Dbm)] = []) -> Radio {

@@ -1,10 +1,7 @@
+import ./helpers { open_board }
 import ./model
 import ./samples { radio, survey_of }
 import ./survey { Dbm, Survey }
-
-fn open_board(survey: Survey) -> Board {
-  Board(survey.radios, survey.radios.map(_ => survey.channels), -60.0)
-}
 
 fn score(survey: Survey, picks: [Size]) -> F64 {
   model.score(survey, picks.map(pick => survey.channels[pick]))

@@ -1,22 +1,14 @@
 // The cap on a channel's width, as a caller of the library sees it.
-import channel_planner {
-  Channel, Conflicts, Limit, Plan, Radio, Survey, Tuning, Width, compare, plan,
-}
+import channel_planner { Channel, Conflicts, Limit, Radio, Survey, Tuning, Width, compare, plan }
 import random
+import ../src/helpers { channels_of, conflicts, planned }
 import ../src/model
 import ../src/samples { channel, nested_survey, pinned, radio, radio_on, range }
 
 fn capped(cap: Width) -> Tuning { Tuning { max_width: cap } }
 
-fn channels(found: Plan) -> List<Channel> { found.assignments.map(given => given.channel) }
-
 fn settings(survey: Survey, tuning: Tuning) -> List<Text> {
-  channels(plan(survey, tuning)).map(given => "{given.number}/{given.width}")
-}
-
-fn conflicts(survey: Survey, tuning: Tuning) -> List<Text> {
-  _ = plan(survey, tuning) catch Conflicts(found) { return found.all.map(each => "{each}") }
-  []
+  planned(survey, tuning).map(given => "{given.number}/{given.width}")
 }
 
 test "a radio on its own gets the widest channel that fits the cap" {
@@ -34,7 +26,7 @@ test "a radio that's too wide is forced to a channel that fits, and today's figu
   )
 
   found = compare(survey, capped(40))
-  expect channels(found.plan) == [channel(46, 40), channel(38, 40)] and found.plan.is_best
+  expect channels_of(found.plan) == [channel(46, 40), channel(38, 40)] and found.plan.is_best
   expect found.changes.map(change => change.status) == [:forced, :kept]
   expect found.changes.all(change => change.after_dbm is none)
   expect found.changes[0].before == :dbm(-50.0) and found.known_speeds() == 2
@@ -80,17 +72,14 @@ test "a radio whose clear channels are all too wide is a conflict, in order amon
 
   // As with other conflicts, the limit isn't mentioned.
   survey = nested_survey(radios + [radio_on("e", 46, 40)], more, [range(5175, 5180)])
-  expect conflicts(survey, Tuning {
-    max_width: 25,
-    max_retunes: each(none, some(Limit.at_most(0))),
-  })
-    == [
-      "a is being replanned, but no clear channel is narrow enough: the cap is 25 MHz",
-      "b is pinned, but channel 99 at 20 MHz isn't among the channels",
-      "c is being replanned, but no clear channel is narrow enough in band 6: the cap is 25 MHz",
-      "d is being replanned, but no channel in band banned is clear of the forbidden ranges",
-      "e is being replanned, but no clear channel is narrow enough: the cap is 25 MHz",
-    ]
+  tuning = Tuning { max_width: 25, max_retunes: each(none, some(Limit.at_most(0))) }
+  expect conflicts(() => plan(survey, tuning)) == [
+    "a is being replanned, but no clear channel is narrow enough: the cap is 25 MHz",
+    "b is pinned, but channel 99 at 20 MHz isn't among the channels",
+    "c is being replanned, but no clear channel is narrow enough in band 6: the cap is 25 MHz",
+    "d is being replanned, but no channel in band banned is clear of the forbidden ranges",
+    "e is being replanned, but no clear channel is narrow enough: the cap is 25 MHz",
+  ]
 }
 
 test "a retuning that the cap forces counts against the limit" {
@@ -98,7 +87,7 @@ test "a retuning that the cap forces counts against the limit" {
   expect settings(survey, Tuning { max_width: 40, max_retunes: each(:forced, Limit.at_most(1)) })
     == ["36/20", "38/40"]
   expect settings(survey, Tuning { max_width: 40, max_retunes: :at_most(2) }) == ["38/40", "38/40"]
-  expect conflicts(survey, Tuning { max_width: 40, max_retunes: :at_most(0) })
+  expect conflicts(() => plan(survey, Tuning { max_width: 40, max_retunes: :at_most(0) }))
     == ["b is being replanned, but it has to be retuned: 1 is forced, and the limit is 0"]
 }
 
@@ -120,7 +109,7 @@ test "a small change gets the best plan within the cap and the limit, or conflic
   }
 
   expect found.plan.is_best
-  expect (model.score(survey, channels(found.plan)) - best).abs() < model.tolerance(survey)
+  expect (model.score(survey, channels_of(found.plan)) - best).abs() < model.tolerance(survey)
   expect found.changes.filter(change => change.status == :forced).map(change => change.radio)
     == forced.map(each => each.name)
 }
@@ -133,7 +122,7 @@ test "a large change keeps the cap and the rules, with or without a limit" (seed
   most = survey.radios.count(each => model.is_forced(survey, each, cap)) + rng.below(4)
   max_retunes = each(none, some(Limit.at_most(most)))
   tuning = Tuning { effort: u32(rng.below(4)), seed, max_retunes, max_width: cap }
-  found = channels(plan(survey, tuning))
+  found = planned(survey, tuning)
   expect max_retunes is none or model.retunings(survey, found) <= most
   for at, given in found {
     expect model.allowed(survey, survey.radios[at], cap).has(given)

@@ -1,10 +1,10 @@
 // Before and after, as a caller of the library sees it.
 import channel_planner { Channel, Dbm, Limit, Radio, Range, Survey, Tuning, compare, plan }
 import random
+import ../src/helpers { channels_of }
 import ../src/model
 import ../src/samples { mixed_survey, narrow_survey, pinned, radio, radio_on, range }
 
-fn mw(dbm: F64) -> F64 { F64(10).pow(dbm / 10.0) }
 fn is_close(a: F64, b: F64) -> Bool { (a - b).abs() <= 1e-9 * b }
 
 test "a forbidden setting is still on the air, a new radio is silent, and the rest is unknown" {
@@ -49,7 +49,7 @@ test "a comparison has the plan, and the model's figures" (seed: Int, client_dbm
   found = compare(survey, tuning)
   expect found.plan == plan(survey, tuning) and found.changes.size == survey.radios.size
 
-  channels = found.plan.assignments.map(given => given.channel)
+  channels = channels_of(found.plan)
   expect found.retuned() == model.retunings(survey, channels)
   for at, change in found.changes {
     given = survey.radios[at]
@@ -60,14 +60,14 @@ test "a comparison has the plan, and the model's figures" (seed: Int, client_dbm
     expect (change.status == :forced) == model.is_forced(survey, given)
 
     after = model.interference_mw(survey, channels, at)
-    expect is_close(change.after_dbm.map(dbm => mw(dbm)) else 0.0, after)
+    expect is_close(change.after_dbm.map(dbm => model.mw(dbm)) else 0.0, after)
     before = model.interference_today_mw(survey, given) else {
       expect change.before == :unknown and change.speed_ratio is none
       continue
     }
 
     expect if change.before is :dbm(dbm) {
-      is_close(mw(dbm), before)
+      is_close(model.mw(dbm), before)
     } else {
       change.before == :quiet and before == 0.0
     }

@@ -1,6 +1,7 @@
 // Allowing more retunings than the forced ones never gets a worse plan.
-import channel_planner { Comparison, Limit, Survey, Tuning, compare, plan }
+import channel_planner { Comparison, Limit, Survey, Tuning, compare }
 import random
+import ../src/helpers { planned }
 import ../src/model
 import ../src/samples { channel, corridor }
 
@@ -51,10 +52,7 @@ test "no plan scores worse than the forced one, or than the unlimited one if it 
   least = survey.radios.count(each => model.is_forced(survey, each))
   most = least + rng.below(12)
   limits: List<Limit?> = [Limit.forced, Limit.at_most(most), none]
-  plans = limits.map(max_retunes => {
-    plan(survey, Tuning { effort, seed, max_retunes }).assignments.map(given => given.channel)
-  })
-
+  plans = limits.map(max_retunes => planned(survey, Tuning { effort, seed, max_retunes }))
   [forced, limited, unlimited] =
     plans.map(channels => model.score(survey, channels)) else panic("there are three limits")
   tolerance = model.tolerance(survey)

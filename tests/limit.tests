@@ -1,22 +1,10 @@
 // The limit on retunings, as a caller of the library sees it.
-import channel_planner { Channel, Conflicts, Dbm, Limit, Plan, Radio, Survey, Tuning, plan }
+import channel_planner { Channel, Conflicts, Dbm, Radio, Survey, Tuning, plan }
 import random
+import ../src/helpers { changes, channels_of, conflicts, planned, tune_to, within }
 import ../src/model
-import ../src/samples { narrow_survey, pinned, radio, radio_on, range, survey_with_ban }
-
-fn within(limit: Limit) -> Tuning { Tuning { max_retunes: limit } }
-
-fn channels(found: Plan) -> List<Channel> { found.assignments.map(given => given.channel) }
-
-fn changes(survey: Survey, tuning: Tuning) -> List<Text> {
-  plan(survey, tuning).assignments
-    .filter(given => given.is_changed)
-    .map(given => "{given.radio} {given.channel.number}/{given.channel.width}")
-}
-
-fn conflicts(survey: Survey, limit: Limit) -> List<Text> {
-  _ = plan(survey, within(limit)) catch Conflicts(found) { return found.all.map(each => "{each}") }
-  []
+import ../src/samples {
+  crossed, narrow_survey, pairs, pinned, quiet_rooms, radio, radio_on, range, survey_with_ban,
 }
 
 test "the limit is spent on the loudest neighbors first" {
@@ -59,11 +47,11 @@ test "forced retunings count against the limit" {
 
 test "if more are forced than the limit allows, each is a conflict" {
   reason = "is being replanned, but it has to be retuned"
-  expect conflicts(two_forced(), :at_most(1)) == [
+  expect conflicts(() => plan(two_forced(), within(:at_most(1)))) == [
     "x {reason}: 2 are forced, and the limit is 1",
     "y {reason}: 2 are forced, and the limit is 1",
   ]
-  expect conflicts(narrow_survey([radio_on("a", 36, 40)]), :at_most(0))
+  expect conflicts(() => plan(narrow_survey([radio_on("a", 36, 40)]), within(:at_most(0))))
     == ["a {reason}: 1 is forced, and the limit is 0"]
 }
 
@@ -71,7 +59,7 @@ test "mistakes and other conflicts come first, and alone" {
   var survey = two_forced()
   survey.radios[2].pinned = true
   banned = "touches the forbidden range 5215 to 5220 MHz"
-  expect conflicts(survey, :at_most(0))
+  expect conflicts(() => plan(survey, within(:at_most(0))))
     == ["x is pinned, but channel 44 at 20 MHz (5210 to 5230 MHz) {banned}"]
 
   survey.radios.push(radio("a"))
@@ -93,8 +81,8 @@ test "a small change gets the best plan within the limit, or the forced radios" 
     return
   }
 
-  expect found.is_best and model.retunings(survey, channels(found)) <= most
-  expect (model.score(survey, channels(found)) - best).abs() < model.tolerance(survey)
+  expect found.is_best and model.retunings(survey, channels_of(found)) <= most
+  expect (model.score(survey, channels_of(found)) - best).abs() < model.tolerance(survey)
 }
 
 test "a large change keeps the limit and the rules, and repeats" (seed: Int) {
@@ -103,8 +91,8 @@ test "a large change keeps the limit and the rules, and repeats" (seed: Int) {
   most = forced_names(survey).size + rng.below(6)
   tuning = Tuning { effort: u32(rng.below(4)), seed, max_retunes: :at_most(most) }
   found = plan(survey, tuning)
-  expect model.retunings(survey, channels(found)) <= most and found == plan(survey, tuning)
-  for at, channel in channels(found) {
+  expect model.retunings(survey, channels_of(found)) <= most and found == plan(survey, tuning)
+  for at, channel in channels_of(found) {
     expect model.allowed(survey, survey.radios[at]).has(channel)
   }
 }
@@ -113,9 +101,9 @@ test "a limit that the unlimited plan fits costs nothing" (seed: Int) {
   var rng = random.new(seed)
   survey = model.upset_survey(edit rng, 30)
   tuning = Tuning { effort: u32(rng.below(4)), seed }
-  unlimited = channels(plan(survey, tuning))
+  unlimited = planned(survey, tuning)
   most = model.retunings(survey, unlimited) + rng.below(2)
-  found = channels(plan(survey, Tuning { ..tuning, max_retunes: :at_most(most) }))
+  found = planned(survey, Tuning { ..tuning, max_retunes: :at_most(most) })
   expect model.score(survey, found) >= model.score(survey, unlimited) - model.tolerance(survey)
 }
 
@@ -124,7 +112,7 @@ test "however hasty the search, it does as well as the best single retuning" (se
   survey = model.lawful_survey(edit rng, 16)
   today = survey.radios.filter_map(each => model.today(survey, each))
   tuning = Tuning { effort: u32(rng.below(2)), seed, max_retunes: :at_most(1 + rng.below(3)) }
-  score = model.score(survey, channels(plan(survey, tuning)))
+  score = model.score(survey, planned(survey, tuning))
   for at, each in survey.radios {
     for channel in model.allowed(survey, each) {
       var rival = copy today
@@ -134,31 +122,10 @@ test "however hasty the search, it does as well as the best single retuning" (se
   }
 }
 
-// Pairs of radios on channel 36, in which each hears its partner this strongly.
-fn pairs(readings: [Dbm]) -> List<Radio> {
-  var radios = List<Radio>()
-  for at, dbm in readings {
-    radios.push(radio_on("a{at + 1}", 36, 20, [("b{at + 1}", dbm)]))
-    radios.push(radio_on("b{at + 1}", 36, 20, [("a{at + 1}", dbm)]))
-  }
-
-  radios
-}
-
 test "a large change spends the limit on its loudest pairs" {
   survey = narrow_survey(pairs(List.filled_by(30, at => Dbm(F64(at) - 89.0))))
   moved = changes(survey, Tuning { effort: each(0, 2000), max_retunes: :at_most(3) })
   expect moved.map(change => change[1..]).sorted() == ["28 40/20", "29 40/20", "30 40/20"]
-}
-
-// a and b gain much by swapping, and each loses by moving alone.
-fn crossed() -> List<Radio> {
-  [
-    radio_on("a", 36, 20, [("b", -40.0), ("p", -60.0)]),
-    radio_on("b", 40, 20, [("a", -40.0), ("q", -60.0)]),
-    pinned("p", 36, 20),
-    pinned("q", 40, 20),
-  ]
 }
 
 test "a swap is made if the limit has room for both of its halves" {
@@ -172,7 +139,7 @@ test "however hasty the search, no one more move within the limit would help" (s
   var rng = random.new(seed)
   survey = model.upset_survey(edit rng, 16)
   most = forced_names(survey).size + rng.below(4)
-  found = channels(plan(survey, Tuning { effort: 1, seed, max_retunes: :at_most(most) }))
+  found = planned(survey, Tuning { effort: 1, seed, max_retunes: :at_most(most) })
   score = model.score(survey, found)
   for at, each in survey.radios {
     for channel in model.allowed(survey, each) {
@@ -185,15 +152,9 @@ test "however hasty the search, no one more move within the limit would help" (s
 }
 
 test "what's left of a limit isn't spent on rooms that are already quiet" {
-  var radios = pairs([-50.0]) + crossed()
-  for at in 0..30 {
-    radios.push(radio_on("left{at}", 36, 20, [("right{at}", -50.0)]))
-    radios.push(radio_on("right{at}", 40, 20, [("left{at}", -50.0)]))
-  }
-
   // Parting the loud pair gains more than the swap, and leaves too little of a limit of 2 for it.
   tuning = Tuning { effort: 200, seed: each(0..3) }
-  survey = narrow_survey(radios)
+  survey = narrow_survey(pairs([-50.0]) + crossed() + quiet_rooms(30))
   expect changes(survey, Tuning { ..tuning, max_retunes: :at_most(2) }).size == 1
   expect changes(survey, Tuning { ..tuning, max_retunes: :at_most(9) }).size == 3
 }
@@ -226,11 +187,11 @@ test "no wing of a building pays for another's gain, under any limit" (seed: Int
     each.hears.retain((source, _) => wing_of.get(source) == wing)
   }
 
-  var today = channels(plan(survey, Tuning { effort: 20 }))
+  var today = planned(survey, Tuning { effort: 20 })
   for at in 16..24 { today[at] = survey.channels[0] }
-  for at, channel in today { survey.radios[at].current = channel.setting() }
+  tune_to(edit survey, today)
 
-  found = channels(plan(survey, Tuning { effort: 3, seed, max_retunes: :at_most(rng.below(25)) }))
+  found = planned(survey, Tuning { effort: 3, seed, max_retunes: :at_most(rng.below(25)) })
   for first in 0..24 by 8 {
     wing = Survey { ..survey, radios: copy survey.radios[first..first + 8] }
     expect model.score(wing, found[first..first + 8])

@@ -4,8 +4,8 @@ import random
 import server/scenarios { CommandResult, run_command, start_command }
 import ../model
 import ../samples {
-  channel, corridor, mixed_survey, narrow_survey, nested_survey, pinned, radio, radio_on, range,
-  survey_with_ban,
+  channel, mixed_survey, narrow_channels, narrow_survey, nested_survey, pinned, radio, radio_on,
+  range, survey_with_ban,
 }
 
 const office_bytes: [u8] = embed "../../examples/office.json"
@@ -119,7 +119,8 @@ test "a bad reading names the radio that's heard" with scenarios {
     (`-70,"cafe":-71`, "appears twice"),
   )
   radios = [radio("lab", [("hall", -60.0), ("cafe", -70.0)]), radio("hall"), radio("cafe")]
-  input = json.encode(Survey { ..corridor(0, 4, 0), radios }).replace("-70", reading)
+  input = json.encode(Survey { channels: narrow_channels(4), forbidden: [], radios })
+    .replace("-70", reading)
   with_tool(() => {
     expect run_command("", input: input)
       == refused(`bad survey: "radios[0].hears.*": ` + "the reading of cafe {reason}")
@@ -385,7 +386,7 @@ test "a cap that no clear channel fits is reported as a conflict, with no plan" 
 
 // A new radio, four channels from 5170 to 5250 MHz, and this ban.
 fn banning(low: Mhz, high: Mhz) -> Survey {
-  Survey { ..corridor(1, 4, 1), forbidden: [Range { low, high }] }
+  Survey { channels: narrow_channels(4), forbidden: [Range { low, high }], radios: [radio("r0")] }
 }
 
 test "a ban that was typed in GHz is refused" with scenarios {
@@ -411,7 +412,7 @@ test "a ban that could be in MHz is taken as it is" with scenarios {
 
 // The channels are all in band 5, and the one radio is new and in this band.
 fn lab_in(band: Str, forbidden: [Range] = []) -> Survey {
-  channels = corridor(0, 4, 0).channels.map(listed => Channel { ..listed, band: "5" })
+  channels = narrow_channels(4).map(listed => Channel { ..listed, band: "5" })
   Survey { channels, forbidden: copy forbidden, radios: [Radio { name: "lab", band }] }
 }
 
