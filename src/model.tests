@@ -52,6 +52,10 @@ pub fn is_forced(survey: Survey, radio: Radio, cap: Width? = none) -> Bool {
   survey.forbidden.any(ban => max(ban.low, channel.range.low) <= min(ban.high, channel.range.high))
 }
 
+pub fn forced_names(survey: Survey, cap: Width? = none) -> List<Text> {
+  survey.radios.filter(radio => is_forced(survey, radio, cap)).map(radio => radio.name)
+}
+
 pub fn interference_mw(survey: Survey, plan: [Channel], listener: Size) -> F64 {
   (own_low, own_high) = mhz(plan[listener])
   var total = 0.0

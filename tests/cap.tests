@@ -119,7 +119,7 @@ test "a large change keeps the cap and the rules, with or without a limit" (seed
   var survey = model.upset_survey(edit rng, 40)
   survey.channels.push(Channel { band: "other", number: 99, width: 20, range: range(6000, 6020) })
   cap: Width = if rng.chance(0.5) { 20 } else { 40 }
-  most = survey.radios.count(each => model.is_forced(survey, each, cap)) + rng.below(4)
+  most = model.forced_names(survey, cap).size + rng.below(4)
   max_retunes = each(none, some(Limit.at_most(most)))
   tuning = Tuning { effort: u32(rng.below(4)), seed, max_retunes, max_width: cap }
   found = planned(survey, tuning)

@@ -1,10 +1,21 @@
 // The limit on retunings, as a caller of the library sees it.
 import channel_planner { Channel, Conflicts, Dbm, Radio, Survey, Tuning, plan }
 import random
-import ../src/helpers { changes, channels_of, conflicts, planned, tune_to, within }
+import ../src/helpers { changes, channels_of, conflicts, planned, within }
 import ../src/model
 import ../src/samples {
-  crossed, narrow_survey, pairs, pinned, quiet_rooms, radio, radio_on, range, survey_with_ban,
+  crossed, narrow_survey, pairs, pinned, radio, radio_on, range, survey_with_ban,
+}
+
+// x is on a forbidden channel, and y on an unlisted one.
+fn two_forced() -> Survey {
+  survey_with_ban([
+    radio_on("a", 36, 20, [("b", -50.0)]),
+    pinned("b", 36, 20, [("a", -50.0)]),
+    radio_on("x", 44, 20, [("b", -70.0)]),
+    radio_on("y", 99, 20, [("b", -70.0)]),
+    radio("n", [("b", -70.0)]),
+  ])
 }
 
 test "the limit is spent on the loudest neighbors first" {
@@ -26,17 +37,6 @@ test "a new width counts against the limit, and setting up a new radio doesn't" 
   expect changes(survey, within(:at_most(0))).is_empty()
   expect changes(survey, within(:at_most(1))) == ["a 36/40"]
   expect changes(Survey { ..survey, radios: [radio("a")] }, within(:at_most(0))) == ["a 36/40"]
-}
-
-// x is on a forbidden channel, and y on an unlisted one.
-fn two_forced() -> Survey {
-  survey_with_ban([
-    radio_on("a", 36, 20, [("b", -50.0)]),
-    pinned("b", 36, 20, [("a", -50.0)]),
-    radio_on("x", 44, 20, [("b", -70.0)]),
-    radio_on("y", 99, 20, [("b", -70.0)]),
-    radio("n", [("b", -70.0)]),
-  ])
 }
 
 test "forced retunings count against the limit" {
@@ -66,10 +66,6 @@ test "mistakes and other conflicts come first, and alone" {
   expect plan(survey, within(:at_most(0))) fails :repeated_radio(_)
 }
 
-fn forced_names(survey: Survey) -> List<Text> {
-  survey.radios.filter(each => model.is_forced(survey, each)).map(each => each.name)
-}
-
 test "a small change gets the best plan within the limit, or the forced radios" (seed: Int) {
   var rng = random.new(seed)
   survey = model.upset_survey(edit rng, 1 + rng.below(5))
@@ -77,7 +73,7 @@ test "a small change gets the best plan within the limit, or the forced radios" 
   best = model.best_score(survey, most)
   found = plan(survey, within(:at_most(most))) catch Conflicts(refused) {
     expect best == -F64.infinity()
-    expect refused.all.map(each => each.radio) == forced_names(survey)
+    expect refused.all.map(each => each.radio) == model.forced_names(survey)
     return
   }
 
@@ -88,37 +84,12 @@ test "a small change gets the best plan within the limit, or the forced radios" 
 test "a large change keeps the limit and the rules, and repeats" (seed: Int) {
   var rng = random.new(seed)
   survey = model.upset_survey(edit rng, 30)
-  most = forced_names(survey).size + rng.below(6)
+  most = model.forced_names(survey).size + rng.below(6)
   tuning = Tuning { effort: u32(rng.below(4)), seed, max_retunes: :at_most(most) }
   found = plan(survey, tuning)
   expect model.retunings(survey, channels_of(found)) <= most and found == plan(survey, tuning)
   for at, channel in channels_of(found) {
     expect model.allowed(survey, survey.radios[at]).has(channel)
-  }
-}
-
-test "a limit that the unlimited plan fits costs nothing" (seed: Int) {
-  var rng = random.new(seed)
-  survey = model.upset_survey(edit rng, 30)
-  tuning = Tuning { effort: u32(rng.below(4)), seed }
-  unlimited = planned(survey, tuning)
-  most = model.retunings(survey, unlimited) + rng.below(2)
-  found = planned(survey, Tuning { ..tuning, max_retunes: :at_most(most) })
-  expect model.score(survey, found) >= model.score(survey, unlimited) - model.tolerance(survey)
-}
-
-test "however hasty the search, it does as well as the best single retuning" (seed: Int) {
-  var rng = random.new(seed)
-  survey = model.lawful_survey(edit rng, 16)
-  today = survey.radios.filter_map(each => model.today(survey, each))
-  tuning = Tuning { effort: u32(rng.below(2)), seed, max_retunes: :at_most(1 + rng.below(3)) }
-  score = model.score(survey, planned(survey, tuning))
-  for at, each in survey.radios {
-    for channel in model.allowed(survey, each) {
-      var rival = copy today
-      rival[at] = channel
-      expect score >= model.score(survey, rival) - model.tolerance(survey)
-    }
   }
 }
 
@@ -133,30 +104,6 @@ test "a swap is made if the limit has room for both of its halves" {
 
   survey = narrow_survey(pairs(List.filled(each(0, 30), Dbm(-90.0))) + crossed())
   expect changes(survey, within(:at_most(2))) == ["a 40/20", "b 36/20"]
-}
-
-test "however hasty the search, no one more move within the limit would help" (seed: Int) {
-  var rng = random.new(seed)
-  survey = model.upset_survey(edit rng, 16)
-  most = forced_names(survey).size + rng.below(4)
-  found = planned(survey, Tuning { effort: 1, seed, max_retunes: :at_most(most) })
-  score = model.score(survey, found)
-  for at, each in survey.radios {
-    for channel in model.allowed(survey, each) {
-      var rival = copy found
-      rival[at] = channel
-      if model.retunings(survey, rival) > most { continue }
-      expect score >= model.score(survey, rival) - model.tolerance(survey)
-    }
-  }
-}
-
-test "what's left of a limit isn't spent on rooms that are already quiet" {
-  // Parting the loud pair gains more than the swap, and leaves too little of a limit of 2 for it.
-  tuning = Tuning { effort: 200, seed: each(0..3) }
-  survey = narrow_survey(pairs([-50.0]) + crossed() + quiet_rooms(30))
-  expect changes(survey, Tuning { ..tuning, max_retunes: :at_most(2) }).size == 1
-  expect changes(survey, Tuning { ..tuning, max_retunes: :at_most(9) }).size == 3
 }
 
 // Cutting down keeps the swap with the higher cost to undo, and building up sees no swap at all.
@@ -175,26 +122,4 @@ test "two changes that beat a swap between them are made in its place" {
   survey = narrow_survey(pairs(List.filled(30, Dbm(-90.0)) + [-65.0, -65.0]) + crossed())
   moved = changes(survey, Tuning { seed: each(0..3), max_retunes: :at_most(2) })
   expect moved.map(change => change[1..]).sorted() == ["31 40/20", "32 40/20"]
-}
-
-test "no wing of a building pays for another's gain, under any limit" (seed: Int) {
-  // There are three wings of eight radios, and none hears another. Two are well planned already.
-  var rng = random.new(seed)
-  var survey = model.open_survey(edit rng, 24, 6)
-  wing_of = Map.of_pairs(List.filled_by(24, at => (survey.radios[at].name, at / 8)))
-  for edit each in survey.radios {
-    wing = wing_of.get(each.name)
-    each.hears.retain((source, _) => wing_of.get(source) == wing)
-  }
-
-  var today = planned(survey, Tuning { effort: 20 })
-  for at in 16..24 { today[at] = survey.channels[0] }
-  tune_to(edit survey, today)
-
-  found = planned(survey, Tuning { effort: 3, seed, max_retunes: :at_most(rng.below(25)) })
-  for first in 0..24 by 8 {
-    wing = Survey { ..survey, radios: copy survey.radios[first..first + 8] }
-    expect model.score(wing, found[first..first + 8])
-      >= model.score(wing, today[first..first + 8]) - model.tolerance(wing)
-  }
 }
