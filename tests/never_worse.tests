@@ -6,7 +6,7 @@ import ../src/model
 import ../src/samples { channel, corridor }
 
 // A survey with several new or forced radios, and nearly always too many plans to try them all.
-fn needy_survey(edit rng: random.Rng) -> Survey {
+fn survey_with_newcomers(edit rng: random.Rng) -> Survey {
   if rng.chance(0.5) { return model.upset_survey(edit rng, 20) }
 
   var survey = corridor(12 + rng.below(12), 3 + rng.below(2), 2 + rng.below(4))
@@ -15,6 +15,10 @@ fn needy_survey(edit rng: random.Rng) -> Survey {
   }
 
   survey
+}
+
+fn score_within(survey: Survey, tuning: Tuning, max_retunes: Limit?) -> F64 {
+  model.score(survey, planned(survey, Tuning { ..tuning, max_retunes }))
 }
 
 test "a plan never scores worse than today's settings" (seed: Int) {
@@ -86,35 +90,37 @@ test "however hasty the search, no one more move within the limit would help" (s
   }
 }
 
-test "no plan scores worse than the forced one, or than the unlimited one if it fits" (seed: Int) {
+test "no plan scores worse than the one with just the forced retunings" (seed: Int) {
   var rng = random.new(seed)
-  survey = needy_survey(edit rng)
-  effort = u32(rng.below(8))
-  least = model.forced_names(survey).size
-  most = least + rng.below(12)
-  limits: List<Limit?> = [Limit.forced, Limit.at_most(most), none]
-  plans = limits.map(max_retunes => planned(survey, Tuning { effort, seed, max_retunes }))
-  [forced, limited, unlimited] =
-    plans.map(channels => model.score(survey, channels)) else panic("there are three limits")
-  tolerance = model.tolerance(survey)
-  expect limited >= forced - tolerance and unlimited >= forced - tolerance
-
-  needed = model.retunings(survey, plans[2])
-  if needed <= least { expect forced >= unlimited - tolerance }
-  if needed <= most { expect limited >= unlimited - tolerance }
+  survey = survey_with_newcomers(edit rng)
+  tuning = Tuning { effort: u32(rng.below(8)), seed }
+  most = model.forced_names(survey).size + rng.below(12)
+  floor = score_within(survey, tuning, Limit.forced) - model.tolerance(survey)
+  expect score_within(survey, tuning, Limit.at_most(most)) >= floor
+  expect score_within(survey, tuning, none) >= floor
 }
 
 test "a limit that the unlimited plan fits costs nothing" (seed: Int) {
   var rng = random.new(seed)
-  survey = model.upset_survey(edit rng, 30)
-  tuning = Tuning { effort: u32(rng.below(4)), seed }
+  (survey, effort) = if each(true, false) {
+    (model.upset_survey(edit rng, 30), u32(rng.below(4)))
+  } else {
+    (survey_with_newcomers(edit rng), u32(rng.below(8)))
+  }
+
+  tuning = Tuning { effort, seed }
   unlimited = planned(survey, tuning)
-  most = model.retunings(survey, unlimited) + rng.below(2)
-  found = planned(survey, Tuning { ..tuning, max_retunes: :at_most(most) })
-  expect model.score(survey, found) >= model.score(survey, unlimited) - model.tolerance(survey)
+  floor = model.score(survey, unlimited) - model.tolerance(survey)
+  (forced, needed) = (model.forced_names(survey).size, model.retunings(survey, unlimited))
+  if needed <= forced { expect score_within(survey, tuning, Limit.forced) >= floor }
+  for most in [forced + rng.below(12), needed + rng.below(2)] {
+    if needed <= most {
+      expect score_within(survey, tuning, Limit.at_most(most)) >= floor
+    }
+  }
 }
 
-test "no wing of a building pays for another's gain" (seed: Int) {
+test "no wing of a building pays for another's gain, with any limit or none" (seed: Int) {
   // There are three wings of eight radios, and none hears another.
   var rng = random.new(seed)
   var survey = model.open_survey(edit rng, 24, 6)
@@ -129,29 +135,8 @@ test "no wing of a building pays for another's gain" (seed: Int) {
   for at in 16..24 { today[at] = survey.channels[0] }
   tune_to(edit survey, today)
 
-  found = planned(survey, Tuning { effort: 3, seed })
-  for first in 0..24 by 8 {
-    wing = Survey { ..survey, radios: copy survey.radios[first..first + 8] }
-    expect model.score(wing, found[first..first + 8])
-      >= model.score(wing, today[first..first + 8]) - model.tolerance(wing)
-  }
-}
-
-test "no wing of a building pays for another's gain, under any limit" (seed: Int) {
-  // There are three wings of eight radios, and none hears another. Two are well planned already.
-  var rng = random.new(seed)
-  var survey = model.open_survey(edit rng, 24, 6)
-  wing_of = Map.of_pairs(List.filled_by(24, at => (survey.radios[at].name, at / 8)))
-  for edit each in survey.radios {
-    wing = wing_of.get(each.name)
-    each.hears.retain((source, _) => wing_of.get(source) == wing)
-  }
-
-  var today = planned(survey, Tuning { effort: 20 })
-  for at in 16..24 { today[at] = survey.channels[0] }
-  tune_to(edit survey, today)
-
-  found = planned(survey, Tuning { effort: 3, seed, max_retunes: :at_most(rng.below(25)) })
+  max_retunes = each(none, some(Limit.at_most(rng.below(25))))
+  found = planned(survey, Tuning { effort: 3, seed, max_retunes })
   for first in 0..24 by 8 {
     wing = Survey { ..survey, radios: copy survey.radios[first..first + 8] }
     expect model.score(wing, found[first..first + 8])
