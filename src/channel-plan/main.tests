@@ -16,12 +16,62 @@ fn with_tool(scene: fn()) {
   scenarios.run(main, autostart: false, files: [("office.json", office())], scene)
 }
 
+fn run_on(survey: Survey, arguments: Str) -> CommandResult {
+  run_command(arguments, input: json.encode(survey))
+}
+
 fn run_edited(from: Str, to: Str, arguments: Str = "") -> CommandResult {
   run_command(arguments, input: office().replace(from, to))
 }
 
+fn first_row(survey: Survey, arguments: Str) -> Text {
+  run_on(survey, arguments).stdout.lines()[1].words().list().join(" ")
+}
+
 fn refused(message: Str) -> CommandResult {
   CommandResult { exit_code: 2, stderr: "channel-plan: {message}\n" }
+}
+
+// This has too many plans to try them all, so the search's options matter.
+fn crowd() -> Survey {
+  var rng = random.new(1)
+  model.open_survey(edit rng, 30, 8)
+}
+
+fn plan_crowd(arguments: Str) -> Plan {
+  json.decode<Plan>(run_command("--json {arguments}", input: json.encode(crowd())).stdout)
+}
+
+// A new radio, four channels from 5170 to 5250 MHz, and this ban.
+fn banning(low: Mhz, high: Mhz) -> Survey {
+  Survey { channels: narrow_channels(4), forbidden: [Range { low, high }], radios: [radio("r0")] }
+}
+
+// The channels are all in band 5, and the one radio is new and in this band.
+fn lab_in(band: Str, forbidden: [Range] = []) -> Survey {
+  channels = narrow_channels(4).map(listed => Channel { ..listed, band: "5" })
+  Survey { channels, forbidden: copy forbidden, radios: [Radio { name: "lab", band }] }
+}
+
+fn lab_is_stuck(reason: Str) -> CommandResult {
+  conflict = "channel-plan: conflict: lab is being replanned, but {reason}\n"
+  CommandResult { exit_code: 1, stderr: conflict + "channel-plan: no plan can keep the rules\n" }
+}
+
+fn mixed_table(verdict: Str) -> Text {
+  """
+    radio  status  was    now       before      after     speed
+    a      forced  44/20  36/20  -50.0 dBm  -70.0 dBm  +2413.0%
+    b      forced  44/20  40/20       none       none      0.0%
+    p      kept    36/20  36/20       none  -80.0 dBm    -43.1%
+    n      new     none   40/20    unknown       none   unknown
+    u      forced  99/20  40/20    unknown       none   unknown
+    k      kept    36/20  36/20    unknown       none   unknown
+
+    Retuned 3 of 6 radios (3 forced), and set up 1. {verdict}
+    Estimated speed: +142.7% on average, over 3 of 6 radios.
+
+    """
 }
 
 const office_plan = """
@@ -34,6 +84,8 @@ const office_plan = """
   Changed 2 of 4 radios. No plan scores higher.
 
   """
+
+// --- Plans ---
 
 test "a survey is planned from a file or from standard input" with scenarios {
   with_tool(() => {
@@ -49,21 +101,6 @@ test "the table gives a radio's total interference, and its strongest source" wi
   })
 }
 
-test "broken pins are reported, with no plan" with scenarios {
-  banned = "touches the forbidden range 5180 to 5185 MHz"
-  stderr = """
-    channel-plan: conflict: lobby is pinned, but channel 36 at 20 MHz (5170 to 5190 MHz) {banned}
-    channel-plan: conflict: attic is outside the change, but channel 42 at 80 MHz (5170 to 5250 MHz) {banned}
-    channel-plan: no plan can keep the rules
-
-    """
-
-  with_tool(() => {
-    expect run_edited(`5250.001, "high": 5350`, `5180, "high": 5185`)
-      == CommandResult { exit_code: 1, stderr }
-  })
-}
-
 test "--json prints the library's plan" with scenarios {
   with_tool(() => {
     printed = run_command("office.json --json").stdout
@@ -76,71 +113,30 @@ test "--json prints the library's plan" with scenarios {
   })
 }
 
-test "--json prints conflicts, with no plan" with scenarios {
-  message = "lobby is pinned, but channel 37 at 20 MHz isn't among the channels"
-  expected = `{"conflicts":[{"radio":"lobby","role":"pinned","message":"` + message + `"}]}`
+test "a plan that was searched for isn't called the best there is" with scenarios {
   with_tool(() => {
-    expect run_edited(`36, "width": 20}`, `37, "width": 20}`, "--json")
-      == CommandResult { exit_code: 1, stdout: json.pretty(expected) + "\n" }
+    table = run_command("--effort {each(0, 1)}", input: json.encode(crowd())).stdout
+    expect table.ends_with(" of 30 radios. This is the best plan found.\n")
   })
 }
 
-test "--json lists every conflict, each with its own role" with scenarios {
+test "a ban that could be in MHz is taken as it is" with scenarios {
+  low_channel = Channel { number: 1, width: 2, range: range(902, 904) }
   with_tool(() => {
-    result = run_edited("5250.001", "5000", "--json")
-    conflicts = json.parse(result.stdout).at("conflicts")
-    listed = List.filled_by(4, at => {
-      (conflicts.item(at).at("radio").text(), conflicts.item(at).at("role").text())
-    })
-
-    expect result.exit_code == 1
-    expect listed
-      == [("lobby", "pinned"), ("lab", "free"), ("cafe", "free"), ("attic", "not_requested")]
+    expect first_row(banning(5170, 5225), "") == "r0 48 20 MHz changed none"
+    expect first_row(banning(0, 100), "") == "r0 36 20 MHz changed none"
+    expect first_row(banning(2474, 2500), "") == "r0 36 20 MHz changed none"
+    expect first_row(Survey { ..banning(5.17, 5.225), channels: [low_channel] }, "")
+      == "r0 1 2 MHz changed none"
   })
 }
 
-test "bad input exits with 2, and says what's wrong" with scenarios {
-  with_tool(() => {
-    expect run_command("x") == refused(`"x": no such file or folder`)
-    expect run_edited(`"lab": -55`, `"lap": -55`)
-      == refused("bad survey: lobby hears lap, which isn't among the radios")
-    expect run_edited("-55", "55") == refused(
-      `bad survey: "radios[0].hears.*, line 15": the reading of lab must be from -200 to 30 dBm`
-    )
-    expect run_command("office.json --client-dbm 60").exit_code == 2
-    expect run_command("office.json --effort -1").exit_code == 2
-  })
-}
-
-test "a bad reading names the radio that's heard" with scenarios {
-  (reading, reason) = each(
-    ("55", "must be from -200 to 30 dBm"),
-    (`"loud"`, "must be a number"),
-    (`-70,"cafe":-71`, "appears twice"),
-  )
-  radios = [radio("lab", [("hall", -60.0), ("cafe", -70.0)]), radio("hall"), radio("cafe")]
-  input = json.encode(Survey { channels: narrow_channels(4), forbidden: [], radios })
-    .replace("-70", reading)
-  with_tool(() => {
-    expect run_command("", input: input)
-      == refused(`bad survey: "radios[0].hears.*": ` + "the reading of cafe {reason}")
-  })
-}
+// --- Options that tune the search ---
 
 test "strong clients get wider channels" with scenarios {
   with_tool(() => {
     expect run_command("office.json --client-dbm 0").stdout.contains("cafe        42  80 MHz")
   })
-}
-
-// This has too many plans to try them all, so the search's options matter.
-fn crowd() -> Survey {
-  var rng = random.new(1)
-  model.open_survey(edit rng, 30, 8)
-}
-
-fn plan_crowd(arguments: Str) -> Plan {
-  json.decode<Plan>(run_command("--json {arguments}", input: json.encode(crowd())).stdout)
 }
 
 test "--effort and --seed each reach the search" with scenarios {
@@ -156,16 +152,7 @@ test "--effort and --seed each reach the search" with scenarios {
   })
 }
 
-test "a plan that was searched for isn't called the best there is" with scenarios {
-  with_tool(() => {
-    table = run_command("--effort {each(0, 1)}", input: json.encode(crowd())).stdout
-    expect table.ends_with(" of 30 radios. This is the best plan found.\n")
-  })
-}
-
-fn run_on(survey: Survey, arguments: Str) -> CommandResult {
-  run_command(arguments, input: json.encode(survey))
-}
+// --- The limit and the cap ---
 
 test "--max-retunes limits the plan, and the verdict says so" with scenarios {
   survey = narrow_survey([
@@ -187,49 +174,59 @@ test "--max-retunes limits the plan, and the verdict says so" with scenarios {
   })
 }
 
-test "any other limit is a bad option" with scenarios {
+test "--max-width caps the plan, at a width that needn't be listed" with scenarios {
+  survey = nested_survey([radio("a")])
   with_tool(() => {
-    for limit in ["-1", "1.5", "many", "+3", "Forced", ""] {
-      result = run_command("office.json --max-retunes={limit}")
-      expect result.exit_code == 2 and result.stdout.is_empty()
+    expect first_row(survey, "--max-width {each(20, 39)}") == "a 36 20 MHz changed none"
+    for cap in ["40", "79", "0000000000000000000000040"] {
+      expect first_row(survey, "--max-width {cap}") == "a 38 40 MHz changed none"
+    }
+
+    for arguments in ["--max-width 80", "--max-width 500", ""] {
+      expect first_row(survey, arguments) == "a 42 80 MHz changed none"
     }
   })
 }
 
-test "too low a limit is reported as conflicts, with no plan" with scenarios {
-  survey = survey_with_ban([radio_on("x", 44, 20), radio("n"), radio_on("y", 99, 20)])
-  reason = "is being replanned, but it has to be retuned: 2 are forced, and the limit is 1"
-  stderr = """
-    channel-plan: conflict: x {reason}
-    channel-plan: conflict: y {reason}
-    channel-plan: no plan can keep the rules
+test "a cap of any length is exact, even beside the widest channel that can be listed"
+    with scenarios {
+  widest = Channel { number: 1, width: Int.max_value(), range: range(0, 9000) }
+  survey = Survey { ..nested_survey([radio("a")]), channels: [widest] }
+  with_tool(() => {
+    for cap in ["9223372036854775807", "9223372036854775808", "9".repeat(100)] {
+      expect run_on(survey, "--max-width {cap}") == run_on(survey, "")
+    }
+
+    expect run_on(survey, "--max-width 9223372036854775806").stderr
+      .contains("the cap is 9223372036854775806 MHz")
+  })
+}
+
+test "the verdict keeps its words under a cap" with scenarios {
+  pair = nested_survey(
+    [radio_on("a", 42, 80, [("b", -50.0)]), radio_on("b", 38, 40, [("a", -70.0)])],
+    [channel(46, 40)],
+  )
+
+  stdout = """
+    radio  channel   width  status   interference  mostly from
+    a           46  40 MHz  changed          none
+    b           38  40 MHz  kept             none
+
+    Changed 1 of 2 radios. No plan scores higher.
 
     """
 
   with_tool(() => {
-    expect run_on(survey, "--max-retunes 1") == CommandResult { exit_code: 1, stderr }
-
-    result = run_on(survey, "--max-retunes 1 --json")
-    expect result.exit_code == 1
-    expect json.parse(result.stdout).at("conflicts").item(1).at("message").text() == "y {reason}"
+    expect run_on(pair, "--max-width 40") == CommandResult { stdout }
+    expect run_on(pair, "--max-width 40 --max-retunes forced").stdout
+      .ends_with("\nChanged 1 of 2 radios. No plan within the limit scores higher.\n")
+    expect run_on(nested_survey([radio_on("a", 36, 20)]), "--max-width 20").stdout
+      .ends_with("\nChanged 0 of 1 radio. No plan scores higher.\n")
   })
 }
 
-fn mixed_table(verdict: Str) -> Text {
-  """
-    radio  status  was    now       before      after     speed
-    a      forced  44/20  36/20  -50.0 dBm  -70.0 dBm  +2413.0%
-    b      forced  44/20  40/20       none       none      0.0%
-    p      kept    36/20  36/20       none  -80.0 dBm    -43.1%
-    n      new     none   40/20    unknown       none   unknown
-    u      forced  99/20  40/20    unknown       none   unknown
-    k      kept    36/20  36/20    unknown       none   unknown
-
-    Retuned 3 of 6 radios (3 forced), and set up 1. {verdict}
-    Estimated speed: +142.7% on average, over 3 of 6 radios.
-
-    """
-}
+// --- Comparisons ---
 
 test "--compare shows each radio before and after, with or without a limit" with scenarios {
   with_tool(() => {
@@ -257,6 +254,15 @@ test "--compare shows what a wider channel buys, unless the radio is new" with s
 
     table = run_on(Survey { ..survey, radios: [radio("a")] }, "--compare --max-retunes 0").stdout
     expect table.contains("none  36/40") and table.ends_with("\nEstimated speed: unknown.\n")
+  })
+}
+
+test "--compare shows widening to the cap as chosen, and narrowing to it as forced" with scenarios {
+  with_tool(() => {
+    expect first_row(nested_survey([radio_on("a", 36, 20)]), "--max-width 40 --compare")
+      == "a chosen 36/20 38/40 none none +82.8%"
+    expect first_row(nested_survey([radio_on("a", 42, 80)]), "--max-width 40 --compare")
+      == "a forced 42/80 38/40 none none -44.8%"
   })
 }
 
@@ -293,80 +299,55 @@ test "--compare never changes the plan, or the conflicts" with scenarios {
   })
 }
 
-fn first_row(survey: Survey, arguments: Str) -> Text {
-  run_on(survey, arguments).stdout.lines()[1].words().list().join(" ")
-}
+// --- Conflicts ---
 
-test "--max-width caps the plan, at a width that needn't be listed" with scenarios {
-  survey = nested_survey([radio("a")])
-  with_tool(() => {
-    expect first_row(survey, "--max-width {each(20, 39)}") == "a 36 20 MHz changed none"
-    for cap in ["40", "79", "0000000000000000000000040"] {
-      expect first_row(survey, "--max-width {cap}") == "a 38 40 MHz changed none"
-    }
-
-    for arguments in ["--max-width 80", "--max-width 500", ""] {
-      expect first_row(survey, arguments) == "a 42 80 MHz changed none"
-    }
-  })
-}
-
-test "a cap of any length is exact, even beside the widest channel that can be listed"
-    with scenarios {
-  widest = Channel { number: 1, width: Int.max_value(), range: range(0, 9000) }
-  survey = Survey { ..nested_survey([radio("a")]), channels: [widest] }
-  with_tool(() => {
-    for cap in ["9223372036854775807", "9223372036854775808", "9".repeat(100)] {
-      expect run_on(survey, "--max-width {cap}") == run_on(survey, "")
-    }
-
-    expect run_on(survey, "--max-width 9223372036854775806").stderr
-      .contains("the cap is 9223372036854775806 MHz")
-  })
-}
-
-test "any other cap is a bad option" with scenarios {
-  with_tool(() => {
-    for cap in ["0", "000", "-20", "+40", "40.5", "wide", "4_0", "99999999999999999999x", ""] {
-      result = run_command("office.json --max-width={cap}")
-      expect result.exit_code == 2 and result.stdout.is_empty()
-      expect result.stderr.contains("must be a whole number from 1")
-    }
-
-    expect run_command("office.json --max-width -20").exit_code == 2
-  })
-}
-
-test "the verdict keeps its words under a cap" with scenarios {
-  pair = nested_survey(
-    [radio_on("a", 42, 80, [("b", -50.0)]), radio_on("b", 38, 40, [("a", -70.0)])],
-    [channel(46, 40)],
-  )
-
-  stdout = """
-    radio  channel   width  status   interference  mostly from
-    a           46  40 MHz  changed          none
-    b           38  40 MHz  kept             none
-
-    Changed 1 of 2 radios. No plan scores higher.
+test "broken pins are reported, with no plan" with scenarios {
+  banned = "touches the forbidden range 5180 to 5185 MHz"
+  stderr = """
+    channel-plan: conflict: lobby is pinned, but channel 36 at 20 MHz (5170 to 5190 MHz) {banned}
+    channel-plan: conflict: attic is outside the change, but channel 42 at 80 MHz (5170 to 5250 MHz) {banned}
+    channel-plan: no plan can keep the rules
 
     """
 
   with_tool(() => {
-    expect run_on(pair, "--max-width 40") == CommandResult { stdout }
-    expect run_on(pair, "--max-width 40 --max-retunes forced").stdout
-      .ends_with("\nChanged 1 of 2 radios. No plan within the limit scores higher.\n")
-    expect run_on(nested_survey([radio_on("a", 36, 20)]), "--max-width 20").stdout
-      .ends_with("\nChanged 0 of 1 radio. No plan scores higher.\n")
+    expect run_edited(`5250.001, "high": 5350`, `5180, "high": 5185`)
+      == CommandResult { exit_code: 1, stderr }
   })
 }
 
-test "--compare shows widening to the cap as chosen, and narrowing to it as forced" with scenarios {
+test "--json prints conflicts, with no plan" with scenarios {
+  message = "lobby is pinned, but channel 37 at 20 MHz isn't among the channels"
+  expected = `{"conflicts":[{"radio":"lobby","role":"pinned","message":"` + message + `"}]}`
   with_tool(() => {
-    expect first_row(nested_survey([radio_on("a", 36, 20)]), "--max-width 40 --compare")
-      == "a chosen 36/20 38/40 none none +82.8%"
-    expect first_row(nested_survey([radio_on("a", 42, 80)]), "--max-width 40 --compare")
-      == "a forced 42/80 38/40 none none -44.8%"
+    expect run_edited(`36, "width": 20}`, `37, "width": 20}`, "--json")
+      == CommandResult { exit_code: 1, stdout: json.pretty(expected) + "\n" }
+  })
+}
+
+test "--json lists every conflict, each with its own role" with scenarios {
+  with_tool(() => {
+    result = run_edited("5250.001", "5000", "--json")
+    conflicts = json.parse(result.stdout).at("conflicts")
+    listed = List.filled_by(4, at => {
+      (conflicts.item(at).at("radio").text(), conflicts.item(at).at("role").text())
+    })
+
+    expect result.exit_code == 1
+    expect listed
+      == [("lobby", "pinned"), ("lab", "free"), ("cafe", "free"), ("attic", "not_requested")]
+  })
+}
+
+test "a band with no channels isn't blamed on the bans, or on the cap" with scenarios {
+  arguments = each("", "--max-width 10")
+  all_banned = [range(5000, 6000)]
+  with_tool(() => {
+    expect run_on(lab_in("5g"), arguments) == lab_is_stuck("no channel is listed in band 5g")
+    expect run_on(lab_in(""), arguments) == lab_is_stuck("no channel is listed without a band")
+    expect run_on(lab_in("5g", all_banned), arguments) == run_on(lab_in("5g"), arguments)
+    expect run_on(lab_in("5", all_banned), arguments)
+      == lab_is_stuck("no channel in band 5 is clear of the forbidden ranges")
   })
 }
 
@@ -384,9 +365,53 @@ test "a cap that no clear channel fits is reported as a conflict, with no plan" 
   })
 }
 
-// A new radio, four channels from 5170 to 5250 MHz, and this ban.
-fn banning(low: Mhz, high: Mhz) -> Survey {
-  Survey { channels: narrow_channels(4), forbidden: [Range { low, high }], radios: [radio("r0")] }
+test "too low a limit is reported as conflicts, with no plan" with scenarios {
+  survey = survey_with_ban([radio_on("x", 44, 20), radio("n"), radio_on("y", 99, 20)])
+  reason = "is being replanned, but it has to be retuned: 2 are forced, and the limit is 1"
+  stderr = """
+    channel-plan: conflict: x {reason}
+    channel-plan: conflict: y {reason}
+    channel-plan: no plan can keep the rules
+
+    """
+
+  with_tool(() => {
+    expect run_on(survey, "--max-retunes 1") == CommandResult { exit_code: 1, stderr }
+
+    result = run_on(survey, "--max-retunes 1 --json")
+    expect result.exit_code == 1
+    expect json.parse(result.stdout).at("conflicts").item(1).at("message").text() == "y {reason}"
+  })
+}
+
+// --- Bad input ---
+
+test "bad input exits with 2, and says what's wrong" with scenarios {
+  with_tool(() => {
+    expect run_command("x") == refused(`"x": no such file or folder`)
+    expect run_edited(`"lab": -55`, `"lap": -55`)
+      == refused("bad survey: lobby hears lap, which isn't among the radios")
+    expect run_edited("-55", "55") == refused(
+      `bad survey: "radios[0].hears.*, line 15": the reading of lab must be from -200 to 30 dBm`
+    )
+    expect run_command("office.json --client-dbm 60").exit_code == 2
+    expect run_command("office.json --effort -1").exit_code == 2
+  })
+}
+
+test "a bad reading names the radio that's heard" with scenarios {
+  (reading, reason) = each(
+    ("55", "must be from -200 to 30 dBm"),
+    (`"loud"`, "must be a number"),
+    (`-70,"cafe":-71`, "appears twice"),
+  )
+  radios = [radio("lab", [("hall", -60.0), ("cafe", -70.0)]), radio("hall"), radio("cafe")]
+  input = json.encode(Survey { channels: narrow_channels(4), forbidden: [], radios })
+    .replace("-70", reading)
+  with_tool(() => {
+    expect run_command("", input: input)
+      == refused(`bad survey: "radios[0].hears.*": ` + "the reading of cafe {reason}")
+  })
 }
 
 test "a ban that was typed in GHz is refused" with scenarios {
@@ -399,39 +424,28 @@ test "a ban that was typed in GHz is refused" with scenarios {
   })
 }
 
-test "a ban that could be in MHz is taken as it is" with scenarios {
-  low_channel = Channel { number: 1, width: 2, range: range(902, 904) }
+test "any other limit is a bad option" with scenarios {
   with_tool(() => {
-    expect first_row(banning(5170, 5225), "") == "r0 48 20 MHz changed none"
-    expect first_row(banning(0, 100), "") == "r0 36 20 MHz changed none"
-    expect first_row(banning(2474, 2500), "") == "r0 36 20 MHz changed none"
-    expect first_row(Survey { ..banning(5.17, 5.225), channels: [low_channel] }, "")
-      == "r0 1 2 MHz changed none"
+    for limit in ["-1", "1.5", "many", "+3", "Forced", ""] {
+      result = run_command("office.json --max-retunes={limit}")
+      expect result.exit_code == 2 and result.stdout.is_empty()
+    }
   })
 }
 
-// The channels are all in band 5, and the one radio is new and in this band.
-fn lab_in(band: Str, forbidden: [Range] = []) -> Survey {
-  channels = narrow_channels(4).map(listed => Channel { ..listed, band: "5" })
-  Survey { channels, forbidden: copy forbidden, radios: [Radio { name: "lab", band }] }
-}
-
-fn lab_is_stuck(reason: Str) -> CommandResult {
-  conflict = "channel-plan: conflict: lab is being replanned, but {reason}\n"
-  CommandResult { exit_code: 1, stderr: conflict + "channel-plan: no plan can keep the rules\n" }
-}
-
-test "a band with no channels isn't blamed on the bans, or on the cap" with scenarios {
-  arguments = each("", "--max-width 10")
-  all_banned = [range(5000, 6000)]
+test "any other cap is a bad option" with scenarios {
   with_tool(() => {
-    expect run_on(lab_in("5g"), arguments) == lab_is_stuck("no channel is listed in band 5g")
-    expect run_on(lab_in(""), arguments) == lab_is_stuck("no channel is listed without a band")
-    expect run_on(lab_in("5g", all_banned), arguments) == run_on(lab_in("5g"), arguments)
-    expect run_on(lab_in("5", all_banned), arguments)
-      == lab_is_stuck("no channel in band 5 is clear of the forbidden ranges")
+    for cap in ["0", "000", "-20", "+40", "40.5", "wide", "4_0", "99999999999999999999x", ""] {
+      result = run_command("office.json --max-width={cap}")
+      expect result.exit_code == 2 and result.stdout.is_empty()
+      expect result.stderr.contains("must be a whole number from 1")
+    }
+
+    expect run_command("office.json --max-width -20").exit_code == 2
   })
 }
+
+// --- Help and output ---
 
 test "--help describes the cap" with scenarios {
   with_tool(() => {
