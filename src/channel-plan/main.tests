@@ -4,8 +4,8 @@ import random
 import server/scenarios { CommandResult, run_command, start_command }
 import ../model
 import ../samples {
-  channel, mixed_survey, narrow_channels, narrow_survey, nested_survey, pinned, radio, radio_on,
-  range, survey_with_ban,
+  channel, corridor, mixed_survey, narrow_channels, narrow_survey, nested_survey, pinned, radio,
+  radio_on, range, survey_with_ban,
 }
 
 const office_bytes: [u8] = embed "../../examples/office.json"
@@ -24,6 +24,12 @@ fn run_edited(from: Str, to: Str, arguments: Str = "") -> CommandResult {
   run_command(arguments, input: office().replace(from, to))
 }
 
+// Runs on four channels and no bans, with the rest of the survey's fields as they're written here.
+fn run_on_fields(fields: Str, arguments: Str = "") -> CommandResult {
+  channels = json.encode(narrow_channels(4))
+  run_command(arguments, input: `{"channels": ` + channels + `, "forbidden": [], ` + fields + "}")
+}
+
 fn first_row(survey: Survey, arguments: Str) -> Text {
   run_on(survey, arguments).stdout.lines()[1].words().list().join(" ")
 }
@@ -40,6 +46,14 @@ fn crowd() -> Survey {
 
 fn plan_crowd(arguments: Str) -> Plan {
   json.decode<Plan>(run_command("--json {arguments}", input: json.encode(crowd())).stdout)
+}
+
+// A corridor of 50 with no interference, in which r10 and r31 are forced and r20 is new.
+fn corridor_with_gaps() -> Survey {
+  var survey = corridor(50, 4, 0)
+  for at in [10, 31] { survey.radios[at].current = channel(99, 20).setting() }
+  survey.radios[20].current = none
+  survey
 }
 
 // A new radio, four channels from 5170 to 5250 MHz, and this ban.
@@ -131,6 +145,26 @@ test "a ban that could be in MHz is taken as it is" with scenarios {
   })
 }
 
+test "a survey with no radios gets an empty plan" with scenarios {
+  stdout = """
+    radio  channel  width  status  interference  mostly from
+
+    Changed 0 of 0 radios. No plan scores higher.
+
+    """
+
+  with_tool(() => {
+    expect run_on_fields(`"radios": []`) == CommandResult { stdout }
+
+    compared = run_on_fields(`"radios": []`, "--compare")
+    expect compared.exit_code == 0
+      and compared.stdout.lines().last_items(2) == [
+        "Retuned 0 of 0 radios (0 forced), and set up 0. No plan scores higher.",
+        "Estimated speed: unknown.",
+      ]
+  })
+}
+
 // --- Options that tune the search ---
 
 test "strong clients get wider channels" with scenarios {
@@ -171,6 +205,22 @@ test "--max-retunes limits the plan, and the verdict says so" with scenarios {
 
     expect run_on(crowd(), "--max-retunes 3 --effort 1").stdout
       .ends_with(" of 30 radios. This is the best plan found.\n")
+  })
+}
+
+test "new and forced radios fill the gaps in a corridor, under any limit that allows it"
+    with scenarios {
+  limit =
+    each("", "--max-retunes forced", "--max-retunes 2", "--max-retunes 002", "--max-retunes 3")
+  with_tool(() => {
+    result = run_on(corridor_with_gaps(), "--json {limit}")
+    found = json.decode<Plan>(result.stdout)
+    changed = found.assignments.filter(given => given.is_changed)
+    expect result.exit_code == 0 and not found.is_best
+    expect changed.map(given => given.radio) == ["r10", "r20", "r31"]
+    expect changed.map(given => given.channel)
+      == [channel(44, 20), channel(36, 20), channel(48, 20)]
+    expect found.assignments.all(given => given.interference_dbm is none)
   })
 }
 
@@ -263,6 +313,32 @@ test "--compare shows widening to the cap as chosen, and narrowing to it as forc
       == "a chosen 36/20 38/40 none none +82.8%"
     expect first_row(nested_survey([radio_on("a", 42, 80)]), "--max-width 40 --compare")
       == "a forced 42/80 38/40 none none -44.8%"
+  })
+}
+
+test "--compare shows a plan under both a cap and a limit" with scenarios {
+  stdout = """
+    radio  status  was    now       before      after    speed
+    lobby  kept    36/20  36/20  -96.0 dBm  -96.0 dBm     0.0%
+    lab    forced  52/20  40/20       none       none     0.0%
+    cafe   new     none   44/20    unknown  -86.0 dBm  unknown
+    attic  kept    42/80  42/80       none  -88.0 dBm   -12.1%
+
+    Retuned 1 of 4 radios (1 forced), and set up 1. No plan within the limit scores higher.
+    Estimated speed: -4.2% on average, over 3 of 4 radios.
+
+    """
+
+  with_tool(() => {
+    expect run_command("office.json --max-width 20 --compare --max-retunes forced")
+      == CommandResult { stdout }
+  })
+}
+
+test "--compare shows a radio whose setting is null as new" with scenarios {
+  with_tool(() => {
+    result = run_on_fields(`"radios": [{"name": "lab", "current": null}]`, "--compare")
+    expect result.exit_code == 0 and result.stdout.contains("\nlab    new     none  36/20 ")
   })
 }
 
@@ -384,6 +460,20 @@ test "too low a limit is reported as conflicts, with no plan" with scenarios {
   })
 }
 
+test "so it is in a survey with too many plans to try" with scenarios {
+  reason = "is being replanned, but it has to be retuned: 2 are forced, and the limit is 1"
+  stderr = """
+    channel-plan: conflict: r10 {reason}
+    channel-plan: conflict: r31 {reason}
+    channel-plan: no plan can keep the rules
+
+    """
+
+  with_tool(() => {
+    expect run_on(corridor_with_gaps(), "--max-retunes 1") == CommandResult { exit_code: 1, stderr }
+  })
+}
+
 // --- Bad input ---
 
 test "bad input exits with 2, and says what's wrong" with scenarios {
@@ -414,6 +504,28 @@ test "a bad reading names the radio that's heard" with scenarios {
   })
 }
 
+test "a reading that isn't JSON is a syntax error, which names no radio" with scenarios {
+  with_tool(() => {
+    result = run_on_fields(`"radios": [{"name": "lab", "hears": {"cafe": NaN}}, {"name": "cafe"}]`)
+    expect result.exit_code == 2
+    expect result.stderr.contains("must be JSON") and result.stderr.contains("at byte")
+    expect not result.stderr.contains("lab") and not result.stderr.contains("cafe")
+  })
+}
+
+test "a null pin is refused, and so is a name that's twice in replan" with scenarios {
+  (fields, place, reason) = each(
+    (`"radios": [{"name": "lab", "pinned": null}]`, "radios[0].pinned", "is null"),
+    (`"radios": [{"name": "lab"}], "replan": ["lab", "lab"]`, "replan[1]", "appears twice"),
+  )
+  with_tool(() => {
+    result = run_on_fields(fields)
+    expect result.exit_code == 2
+      and result.stderr.contains(place)
+      and result.stderr.contains(reason)
+  })
+}
+
 test "a ban that was typed in GHz is refused" with scenarios {
   reason = "ends below 100 MHz: frequencies are in MHz"
   with_tool(() => {
@@ -424,7 +536,22 @@ test "a ban that was typed in GHz is refused" with scenarios {
   })
 }
 
-test "any other limit is a bad option" with scenarios {
+test "such a ban is reported ahead of a broken pin" with scenarios {
+  broken = Survey { ..banning(5170, 5180), radios: [pinned("hall", 36, 20)] }
+  mistaken = Survey { ..broken, forbidden: broken.forbidden + [Range { low: 5.25, high: 5.35 }] }
+  reason = "ends below 100 MHz: frequencies are in MHz"
+  with_tool(() => {
+    expect run_on(mistaken, "--json")
+      == refused("bad survey: the forbidden range 5.25 to 5.35 MHz {reason}")
+
+    result = run_on(broken, "--json")
+    conflicts = json.parse(result.stdout).at("conflicts")
+    expect result.exit_code == 1
+    expect conflicts.item(0).at("radio").text() == "hall" and not conflicts.item(1).has_value()
+  })
+}
+
+test "a limit that isn't digits or forced is a bad option" with scenarios {
   with_tool(() => {
     for limit in ["-1", "1.5", "many", "+3", "Forced", ""] {
       result = run_command("office.json --max-retunes={limit}")
@@ -433,7 +560,7 @@ test "any other limit is a bad option" with scenarios {
   })
 }
 
-test "any other cap is a bad option" with scenarios {
+test "a cap that isn't digits, or is 0, is a bad option" with scenarios {
   with_tool(() => {
     for cap in ["0", "000", "-20", "+40", "40.5", "wide", "4_0", "99999999999999999999x", ""] {
       result = run_command("office.json --max-width={cap}")
