@@ -4,15 +4,19 @@
 pub module
 
 import json { Json }
-import ./src/board { Board }
-import ./src/choices { is_clear, is_current, is_stuck, lists_stuck, may_use, must_stay, usable_by }
+import ./src/assignments
+import ./src/choices { is_clear, is_current, is_stuck, lists_stuck, must_stay }
 import ./src/comparison { Today, is_change_of }
-import ./src/interference { is_measured, is_total_of }
+import ./src/interference
 import ./src/limit { allowance, forced_radios, is_forced, lists_forced }
-import ./src/scoring { Problem }
+import ./src/promises {
+  adds_up, channels_in, has_banned_channel, is_lawful, is_pinned_on_a_ban, is_today,
+  is_today_but_for, keeps_limit, problem_of, reports_what_it_hears,
+}
+import ./src/scoring
 import ./src/search
 import ./src/spectrum
-import ./src/survey { has_distinct_names }
+import ./src/survey
 
 // What a caller supplies.
 pub type Survey = survey.Survey
@@ -93,83 +97,6 @@ pub fn Comparison.mean_speed_ratio(self) -> F64? {
 pub Plan is Json
 pub Assignment is Json { writes_null = true }
 
-// A radio's interferers are exactly the radios that it hears on an overlapping channel, each with
-// its own reading of them. No other radio's readings come into it.
-spec fn reports_what_it_hears(radio: Radio, given: Assignment, all: [Assignment]) -> Bool {
-  (every entry in given.interferers {
-    identical(radio.hears.get(entry.source), some(entry.heard_dbm))
-  })
-    and (every other in all {
-      is_listed = any entry in given.interferers { entry.source == other.radio }
-      is_listed
-        == (radio.hears.has(other.radio)
-          and given.channel.range.overlap_khz(other.channel.range) > 0)
-    })
-}
-
-// Each source is listed once, with the part of its reading that the two channels share, and the
-// total is the sum of those entries and of nothing else.
-spec fn adds_up(given: Assignment, all: [Assignment]) -> Bool {
-  given.interferers.all_distinct(entry => entry.source)
-    and (every entry in given.interferers {
-      any other in all {
-        other.radio == entry.source and is_measured(entry, other.channel.range, given.channel.range)
-      }
-    })
-    and is_total_of(given.interference_dbm, given.interferers)
-}
-
-spec fn is_pinned_on_a_ban(survey: Survey, radio: Radio) -> Bool {
-  radio.pinned and any channel in survey.channels {
-    channel.band == radio.band
-      and radio.current == channel.setting()
-      and any banned in survey.forbidden { banned.touches(channel.range) }
-  }
-}
-
-spec fn has_banned_channel(survey: Survey, band: Str) -> Bool {
-  any channel in survey.channels { channel.band == band and not is_clear(survey, channel.range) }
-}
-
-spec fn problem_of(survey: Survey, tuning: Tuning) -> Problem {
-  Problem {
-    radios: survey.radios,
-    choices: survey.radios.map(radio => usable_by(survey, tuning.max_width, radio)),
-    client_dbm: tuning.client_dbm,
-  }
-}
-
-// These channels, one for each radio, keep every rule.
-spec fn is_lawful(survey: Survey, cap: Width?, channels: [Channel]) -> Bool {
-  channels.size == survey.radios.size and every at, radio in survey.radios {
-    survey.channels.has(channels[at]) and may_use(survey, cap, radio, channels[at])
-  }
-}
-
-spec fn is_today(survey: Survey, cap: Width?, channels: [Channel]) -> Bool {
-  is_lawful(survey, cap, channels)
-    and every at, radio in survey.radios { is_current(radio, channels[at]) }
-}
-
-// Every radio is on today's setting but one, which has none that it may keep.
-spec fn is_today_but_for(survey: Survey, cap: Width?, newcomer: Int, channels: [Channel]) -> Bool {
-  is_lawful(survey, cap, channels) and every at, radio in survey.radios {
-    if at == newcomer {
-      every channel in usable_by(survey, cap, radio) { not is_current(radio, channel) }
-    } else {
-      is_current(radio, channels[at])
-    }
-  }
-}
-
-// These channels retune no more radios than the tuning allows.
-spec fn keeps_limit(survey: Survey, tuning: Tuning, channels: [Channel]) -> Bool {
-  given = tuning.max_retunes else return true
-  problem_of(survey, tuning).retunings(channels) <= allowance(given, survey, tuning.max_width)
-}
-
-spec fn Plan.chosen(self) -> [Channel] { @assignments.map(given => given.channel) }
-
 // Fails with a `Mistake` if the survey has no clear meaning, or with `Conflicts` if
 // no plan could keep the rules. The same survey and tuning always give the same plan.
 pub fn plan(survey: Survey, tuning: Tuning = Tuning {}) -> Plan fails Mistake | Conflicts {
@@ -189,7 +116,7 @@ pub fn plan(survey: Survey, tuning: Tuning = Tuning {}) -> Plan fails Mistake | 
     }
   }
 
-  claim if succeeds { keeps_limit(survey, tuning, result.chosen()) }
+  claim if succeeds { keeps_limit(survey, tuning, channels_in(result)) }
 
   // The planner never chooses a channel that's wider than the cap. A radio only ends up on one if
   // it was there already, and wasn't the planner's to move.
@@ -258,7 +185,7 @@ pub fn plan(survey: Survey, tuning: Tuning = Tuning {}) -> Plan fails Mistake | 
   spec problem = problem_of(survey, tuning)
   claim if succeeds {
     every today: List<Channel> {
-      if is_today(survey, cap, today) { problem.score(result.chosen()) >= problem.score(today) }
+      if is_today(survey, cap, today) { problem.score(channels_in(result)) >= problem.score(today) }
     }
   }
 
@@ -266,7 +193,7 @@ pub fn plan(survey: Survey, tuning: Tuning = Tuning {}) -> Plan fails Mistake | 
   claim if succeeds {
     every newcomer: Int, rival: List<Channel> {
       if is_today_but_for(survey, cap, newcomer, rival) {
-        problem.score(result.chosen()) >= problem.score(rival)
+        problem.score(channels_in(result)) >= problem.score(rival)
       }
     }
   }
@@ -277,7 +204,7 @@ pub fn plan(survey: Survey, tuning: Tuning = Tuning {}) -> Plan fails Mistake | 
       if is_today(survey, cap, today)
           and 0 <= at < today.size
           and problem.choices[at].has(channel) {
-        problem.score(result.chosen()) >= problem.score(today.with_item_at(at, channel))
+        problem.score(channels_in(result)) >= problem.score(today.with_item_at(at, channel))
       }
     }
   }
@@ -286,7 +213,7 @@ pub fn plan(survey: Survey, tuning: Tuning = Tuning {}) -> Plan fails Mistake | 
   claim if succeeds and result.is_best {
     every rival: List<Channel> {
       if is_lawful(survey, cap, rival) and keeps_limit(survey, tuning, rival) {
-        problem.score(result.chosen()) >= problem.score(rival)
+        problem.score(channels_in(result)) >= problem.score(rival)
       }
     }
   }
@@ -294,12 +221,13 @@ pub fn plan(survey: Survey, tuning: Tuning = Tuning {}) -> Plan fails Mistake | 
   // Any other plan is held to a floor that's the same under every limit, and the plan with just the
   // forced retunings is that floor. `more_retunings_never_score_worse` rests on this.
   claim if succeeds {
-    start = starting_board(survey.radios, choices.for_each_radio(survey, cap), tuning.client_dbm)
+    start =
+      search.starting_board(survey.radios, choices.for_each_radio(survey, cap), tuning.client_dbm)
     result.is_best == search.has_few_plans(start)
       and if not result.is_best {
         floors = search.Floors(start, tuning.effort, tuning.seed)
         floor = problem.score(problem.plan_of(floors.forced))
-        score = problem.score(result.chosen())
+        score = problem.score(channels_in(result))
         if tuning.max_retunes is some(:forced) { score == floor } else { score >= floor }
       }
   }
@@ -308,7 +236,7 @@ pub fn plan(survey: Survey, tuning: Tuning = Tuning {}) -> Plan fails Mistake | 
   allowed = choices.for_each_radio(survey, tuning.max_width)
   most = tuning.max_retunes.map(given => limit.resolve(given, survey, tuning.max_width))
 
-  board = starting_board(survey.radios, allowed, tuning.client_dbm)
+  board = search.starting_board(survey.radios, allowed, tuning.client_dbm)
   prove identical(board.problem(), problem)
   prove every today: List<Channel> {
     if is_today(survey, cap, today) { today == board.plan }
@@ -359,7 +287,7 @@ pub fn plan(survey: Survey, tuning: Tuning = Tuning {}) -> Plan fails Mistake | 
     scoring.retunings_after_move(problem, today, at, channel)
   }
 
-  Plan { assignments: assign(survey.radios, channels), is_best: found.is_best }
+  Plan { assignments: assignments.assign(survey.radios, channels), is_best: found.is_best }
 }
 
 // With any limit or with none, the plan scores at least as well as with just the forced retunings.
@@ -367,7 +295,7 @@ pub proof fn more_retunings_never_score_worse(survey: Survey, tuning: Tuning) {
   spec problem = problem_of(survey, tuning)
   claim if plan(survey, tuning) returns found
       and plan(survey, Tuning { ..tuning, max_retunes: :forced }) returns floor {
-    problem.score(found.chosen()) >= problem.score(floor.chosen())
+    problem.score(channels_in(found)) >= problem.score(channels_in(floor))
   }
 }
 
@@ -404,83 +332,4 @@ pub fn compare(survey: Survey, tuning: Tuning = Tuning {}) -> Comparison fails M
   })
 
   Comparison { plan: found, changes }
-}
-
-// A radio that needs a setting starts on an arbitrary one, which nobody should move to avoid. So
-// those radios are fitted in first, around the others.
-fn starting_board(radios: [Radio], allowed: [List<Channel>], client_dbm: Dbm) -> Board {
-  proved require allowed.size == radios.size and has_distinct_names(radios)
-  proved require every radio in radios { not radio.hears.has(radio.name) }
-  claim identical(result.problem(), Problem { radios, choices: allowed, client_dbm })
-  claim every at, radio in radios {
-    if allowed[at].any(channel => is_current(radio, channel)) {
-      is_current(radio, result.plan[at])
-    } else {
-      search.is_at_best(result.problem(), result.plan, at)
-    }
-  }
-
-  var board = Board(radios, allowed, client_dbm)
-  search.climb(edit board, newcomers(radios, allowed))
-  board
-}
-
-// The radios that have no current setting among their allowed channels.
-fn newcomers(radios: [Radio], allowed: [List<Channel>]) -> List<Size> {
-  claim every at in result { at < radios.size }
-  claim every at, radio in radios {
-    result.has(at) == not allowed[at].any(channel => is_current(radio, channel))
-  }
-
-  var found = List<Size>()
-  for at, radio in radios {
-    if not allowed[at].any(channel => radio.current == channel.setting()) { found.push(at) }
-  }
-
-  found
-}
-
-fn assign(radios: [Radio], channels: [Channel]) -> List<Assignment> {
-  proved require has_distinct_names(radios)
-  claim result.size == radios.size
-  claim result.map(given => given.channel) == channels[..radios.size]
-  claim every at, radio in radios {
-    result[at].radio == radio.name
-      and result[at].channel == channels[at]
-      and result[at].is_changed != is_current(radio, channels[at])
-  }
-
-  claim every at, radio in radios { reports_what_it_hears(radio, result[at], result) }
-  claim every given in result { adds_up(given, result) }
-
-  var placed = Map<Text, Range>()
-  for at, radio in radios {
-    invariant every earlier in 0..at { placed.get(radios[earlier].name) == channels[earlier].range }
-    invariant every name, range in placed {
-      any earlier in 0..at {
-        radios[earlier].name == name and channels[earlier].range == range
-      }
-    }
-
-    placed[radio.name] = channels[at].range
-  }
-
-  all = List.filled_by(radios.size, at => assignment(radios[at], channels[at], placed))
-
-  prove every name, range in placed {
-    any other in all { other.radio == name and other.channel.range == range }
-  }
-
-  all
-}
-
-fn assignment(radio: Radio, channel: Channel, placed: Map<Text, Range>) -> Assignment {
-  interferers = interference.interferers(radio.hears, channel.range, placed)
-  Assignment {
-    radio: radio.name,
-    channel,
-    is_changed: radio.current != channel.setting(),
-    interference_dbm: interference.total_dbm(interferers),
-    interferers,
-  }
 }

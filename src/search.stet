@@ -3,8 +3,9 @@
 import graph
 import random
 import ./board { Board, points_per_unit }
+import ./choices { is_current }
 import ./scoring { Problem }
-import ./survey { Channel }
+import ./survey { Channel, Dbm, Radio, has_distinct_names }
 
 part within_limit, walk, proofs/search
 
@@ -21,6 +22,40 @@ const last_temperature = 0.01 * points_per_unit
 const radios_to_anneal = 100
 
 pub data Found { picks: List<Size>, is_best: Bool }
+
+// A radio that needs a setting starts on an arbitrary one, which nobody should move to avoid. So
+// those radios are fitted in first, around the others.
+pub fn starting_board(radios: [Radio], allowed: [List<Channel>], client_dbm: Dbm) -> Board {
+  proved require allowed.size == radios.size and has_distinct_names(radios)
+  proved require every radio in radios { not radio.hears.has(radio.name) }
+  claim identical(result.problem(), Problem { radios, choices: allowed, client_dbm })
+  claim every at, radio in radios {
+    if allowed[at].any(channel => is_current(radio, channel)) {
+      is_current(radio, result.plan[at])
+    } else {
+      is_at_best(result.problem(), result.plan, at)
+    }
+  }
+
+  var board = Board(radios, allowed, client_dbm)
+  climb(edit board, newcomers(radios, allowed))
+  board
+}
+
+// The radios that have no current setting among their allowed channels.
+fn newcomers(radios: [Radio], allowed: [List<Channel>]) -> List<Size> {
+  claim every at in result { at < radios.size }
+  claim every at, radio in radios {
+    result.has(at) == not allowed[at].any(channel => is_current(radio, channel))
+  }
+
+  var found = List<Size>()
+  for at, radio in radios {
+    if not allowed[at].any(channel => radio.current == channel.setting()) { found.push(at) }
+  }
+
+  found
+}
 
 pub fn find(take board: Board, effort: u32, seed: Int, limit: Size? = none) -> Found {
   proved require board.problem().is_within(board.plan, limit)
@@ -255,7 +290,7 @@ fn advance(edit board: Board, movable: [Size], start: [Size]) -> Bool {
 }
 
 // No other choice for this radio would raise the plan's score.
-pub spec fn is_at_best(problem: Problem, plan: [Channel], radio: Int) -> Bool {
+spec fn is_at_best(problem: Problem, plan: [Channel], radio: Int) -> Bool {
   0 <= radio < plan.size == problem.choices.size and every channel in problem.choices[radio] {
     problem.score(plan.with_item_at(radio, channel)) <= problem.score(plan)
   }
@@ -263,7 +298,7 @@ pub spec fn is_at_best(problem: Problem, plan: [Channel], radio: Int) -> Bool {
 
 // Moves these radios to their best choices, one at a time, until no single move helps. The score
 // is a whole number that rises with each move, so this ends.
-pub fn climb(edit board: Board, radios: [Size]) {
+fn climb(edit board: Board, radios: [Size]) {
   claim identical(board.problem(), (old board).problem())
   claim board.score >= old board.score
   claim every radio in radios { is_at_best(board.problem(), board.plan, radio) }
