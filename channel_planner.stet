@@ -8,13 +8,12 @@ import ./src/assignments
 import ./src/choices { is_clear, is_current, is_stuck, lists_stuck, must_stay }
 import ./src/comparison { Today, is_change_of }
 import ./src/interference
-import ./src/limit { allowance, forced_radios, is_forced, lists_forced }
+import ./src/limit { allowance, forced_radios, lists_forced }
 import ./src/promises {
   adds_up, channels_in, has_banned_channel, is_lawful, is_pinned_on_a_ban, is_today,
   is_today_but_for, keeps_limit, problem_of, reports_what_it_hears,
 }
-import ./src/scoring
-import ./src/search
+import ./src/solver
 import ./src/spectrum
 import ./src/survey
 
@@ -149,10 +148,6 @@ pub fn plan(survey: Survey, tuning: Tuning = Tuning {}) -> Plan fails Mistake | 
     if survey.is_valid() and is_lawful(survey, cap, rival) and keeps_limit(survey, tuning, rival) {
       succeeds
     }
-  } by {
-    if is_lawful(survey, cap, rival) {
-      limit.forced_are_retuned(survey, cap, problem_of(survey, tuning), rival)
-    }
   }
 
   // No pin on a forbidden frequency gets by: there's no plan, and a conflict names the radio.
@@ -218,76 +213,11 @@ pub fn plan(survey: Survey, tuning: Tuning = Tuning {}) -> Plan fails Mistake | 
     }
   }
 
-  // Any other plan is held to a floor that's the same under every limit, and the plan with just the
-  // forced retunings is that floor. `more_retunings_never_score_worse` rests on this.
-  claim if succeeds {
-    start =
-      search.starting_board(survey.radios, choices.for_each_radio(survey, cap), tuning.client_dbm)
-    result.is_best == search.has_few_plans(start)
-      and if not result.is_best {
-        floors = search.Floors(start, tuning.effort, tuning.seed)
-        floor = problem.score(problem.plan_of(floors.forced))
-        score = problem.score(channels_in(result))
-        if tuning.max_retunes is some(:forced) { score == floor } else { score >= floor }
-      }
-  }
-
   survey.validate()
   allowed = choices.for_each_radio(survey, tuning.max_width)
   most = tuning.max_retunes.map(given => limit.resolve(given, survey, tuning.max_width))
-
-  board = search.starting_board(survey.radios, allowed, tuning.client_dbm)
-  prove identical(board.problem(), problem)
-  prove every today: List<Channel> {
-    if is_today(survey, cap, today) { today == board.plan }
-  }
-
-  prove every newcomer: Int, rival: List<Channel> {
-    if is_today_but_for(survey, cap, newcomer, rival) { board.score >= problem.score(rival) }
-  } by {
-    if is_today_but_for(survey, cap, newcomer, rival) {
-      prove every at in 0..rival.size { at == newcomer or board.plan[at] == rival[at] }
-      if 0 <= newcomer < rival.size {
-        prove rival == board.plan.with_item_at(newcomer, rival[newcomer])
-      }
-    }
-  }
-
-  prove every at, radio in survey.radios {
-    is_forced(survey, cap, radio) == scoring.is_retuning(radio, board.plan[at])
-  }
-
-  proof limit.forced_are_retuned(survey, cap, problem, board.plan)
-  spec fitted = board.plan
-  found = search.find(board, tuning.effort, tuning.seed, most)
-  channels = List.filled_by(survey.radios.size, at => allowed[at][found.picks[at]])
-  prove channels == problem.plan_of(found.picks)
-  prove every rival: List<Channel> {
-    if is_lawful(survey, cap, rival) { problem.permits(rival) }
-  }
-
-  prove every rival: List<Channel> {
-    if found.is_best and problem.permits(rival) and problem.is_within(rival, most) {
-      problem.score(channels) >= problem.score(rival)
-    }
-  } by {
-    scoring.best_beats_any_plan(problem, found.picks, most, rival)
-  }
-
-  prove every today: List<Channel>, at: Int, channel: Channel {
-    if most is some(count)
-        and count >= 1
-        and is_today(survey, cap, today)
-        and 0 <= at < today.size
-        and problem.choices[at].has(channel) {
-      problem.score(channels) >= problem.score(today.with_item_at(at, channel))
-    }
-  } by {
-    prove today == fitted and problem.retunings(today) == 0
-    scoring.retunings_after_move(problem, today, at, channel)
-  }
-
-  Plan { assignments: assignments.assign(survey.radios, channels), is_best: found.is_best }
+  solved = solver.solve(survey, tuning, allowed, most)
+  Plan { assignments: assignments.assign(survey.radios, solved.channels), is_best: solved.is_best }
 }
 
 // With any limit or with none, the plan scores at least as well as with just the forced retunings.
@@ -297,6 +227,9 @@ pub proof fn more_retunings_never_score_worse(survey: Survey, tuning: Tuning) {
       and plan(survey, Tuning { ..tuning, max_retunes: :forced }) returns floor {
     problem.score(channels_in(found)) >= problem.score(channels_in(floor))
   }
+
+  solver.plan_has_a_floor(survey, tuning)
+  solver.plan_has_a_floor(survey, Tuning { ..tuning, max_retunes: :forced })
 }
 
 // Makes the same plan as `plan`, or fails as it does, and shows what the plan changes.

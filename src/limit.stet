@@ -1,5 +1,6 @@
 // The limit on retunings, and the radios that have to be retuned whatever it is.
 import ./choices { Conflict, Conflicts, is_current, may_use, must_stay }
+import ./promises { is_lawful }
 import ./scoring { Problem, is_retuning }
 import ./survey { Channel, Radio, Survey, Width }
 
@@ -63,6 +64,15 @@ pub fn resolve(limit: Limit, survey: Survey, cap: Width?) -> Size {
   }
 
   claim if succeeds { result == allowance(limit, survey, cap) }
+
+  // It only fails if every plan that keeps the rules is over the limit.
+  claim every problem: Problem, rival: List<Channel> {
+    if fails and identical(problem.radios, survey.radios) and is_lawful(survey, cap, rival) {
+      problem.retunings(rival) > allowance(limit, survey, cap)
+    }
+  } by {
+    forced_are_retuned(survey, cap, problem, rival)
+  }
 
   forced = survey.radios.filter(radio => must_retune(survey, cap, radio))
   :at_most(most) = limit else return forced.size
