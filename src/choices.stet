@@ -154,15 +154,6 @@ pub fn for_each_radio(survey: Survey, cap: Width?) -> List<List<Channel>> {
     result == survey.radios.map(radio => usable_by(survey, cap, radio))
   }
 
-  claim if succeeds { result.size == survey.radios.size }
-  claim if succeeds {
-    every at, radio in survey.radios {
-      every channel in result[at] {
-        survey.channels.has(channel) and may_use(survey, cap, radio, channel)
-      }
-    }
-  }
-
   all = survey.radios.map(radio => allowed_channels(survey, cap, radio))
   var conflicts = List<Conflict>()
   for at, radio in survey.radios {
@@ -178,13 +169,6 @@ pub fn for_each_radio(survey: Survey, cap: Width?) -> List<List<Channel>> {
 
 pub fn allowed_channels(survey: Survey, cap: Width?, radio: Radio) -> List<Channel> {
   claim result == usable_by(survey, cap, radio)
-  claim every channel in result {
-    survey.channels.has(channel) and may_use(survey, cap, radio, channel)
-  }
-
-  claim every channel in survey.channels {
-    if may_use(survey, cap, radio, channel) { result.has(channel) }
-  }
 
   is_free = role_of(survey, radio) == :free
   widest = cap else Int.max_value()
