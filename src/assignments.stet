@@ -45,7 +45,7 @@ fn assignment(radio: Radio, channel: Channel, placed: Map<Text, Range>) -> Assig
   Assignment {
     radio: radio.name,
     channel,
-    is_changed: radio.current != channel.setting(),
+    is_changed: not radio.is_on(channel),
     interference_dbm: interference.total_dbm(interferers),
     interferers,
   }

@@ -71,7 +71,7 @@ pub fn Board.new(radios: [Radio], choices: [List<Channel>], client_dbm: Dbm) -> 
   for at, radio in radios {
     invariant states.size == plan.size == at
 
-    pick = choices[at].find_where(channel => radio.current == channel.setting()) else 0
+    pick = choices[at].find_where(channel => radio.is_on(channel)) else 0
     states.push(State { pick, choice: layout.nodes[at].choices[pick] })
     spec plan = plan + [choices[at][pick]]
   }
@@ -125,7 +125,7 @@ fn choice_for(radio: Radio, channel: Channel) -> Choice {
   claim result.range == channel.range and result.width == channel.width
   claim result.cost == retuning_points(radio, channel)
 
-  is_change = radio.current is some(setting) and setting != channel.setting()
+  is_change = radio.current is not none and not radio.is_on(channel)
   Choice {
     range: channel.range,
     width: channel.width,

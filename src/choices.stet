@@ -174,7 +174,7 @@ pub fn allowed_channels(survey: Survey, cap: Width?, radio: Radio) -> List<Chann
   widest = cap else Int.max_value()
   survey.channels.filter(channel => {
     channel.band == radio.band
-      and (if is_free { channel.width <= widest } else { radio.current == channel.setting() })
+      and (if is_free { channel.width <= widest } else { radio.is_on(channel) })
       and not survey.forbidden.any(banned => banned.touches(channel.range))
   })
 }
@@ -203,9 +203,7 @@ fn why_it_cannot_move(survey: Survey, cap: Width?, radio: Radio) -> Cause {
 
 fn why_it_cannot_stay(survey: Survey, radio: Radio) -> Cause {
   setting = radio.current else return :no_setting
-  channel = survey.channels.first_where(
-    each => each.band == radio.band and each.setting() == setting
-  ) else return :unlisted_setting(setting)
+  channel = survey.listed_channel(radio) else return :unlisted_setting(setting)
   banned = survey.forbidden.first_where(range => range.touches(channel.range))
     else panic("a listed setting is only refused for touching a forbidden range")
   :forbidden(channel: channel, by: banned)

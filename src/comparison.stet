@@ -120,10 +120,8 @@ pub fn Today.new(survey: Survey) -> Today {
 
   var today = Today { ranges: Map(), unlisted: Set() }
   for radio in survey.radios {
-    setting = radio.current else continue
-    match survey.channels.first_where(
-      each => each.band == radio.band and each.setting() == setting
-    ) {
+    if radio.current is none { continue }
+    match survey.listed_channel(radio) {
       some(channel) => today.ranges[radio.name] = channel.range
       none => today.unlisted.add(radio.name)
     }
@@ -173,8 +171,8 @@ pub fn change_of(
 }
 
 fn status_of(survey: Survey, cap: Width?, radio: Radio, channel: Channel) -> Status {
-  setting = radio.current else return :new
-  if setting == channel.setting() { return :kept }
+  if radio.current is none { return :new }
+  if radio.is_on(channel) { return :kept }
   if must_retune(survey, cap, radio) { :forced } else { :chosen }
 }
 

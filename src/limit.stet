@@ -91,10 +91,9 @@ pub fn resolve(limit: Limit, survey: Survey, cap: Width?) -> Size {
 pub fn must_retune(survey: Survey, cap: Width?, radio: Radio) -> Bool {
   claim result == is_forced(survey, cap, radio)
 
-  radio.current is some(setting)
+  radio.current is not none
     and choices.role_of(survey, radio) == :free
-    and not choices.allowed_channels(survey, cap, radio)
-      .any(channel => channel.setting() == setting)
+    and not choices.allowed_channels(survey, cap, radio).any(channel => radio.is_on(channel))
 }
 
 // A plan that retunes every forced radio has at least that many retunings, and has no more if it

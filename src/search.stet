@@ -51,7 +51,7 @@ fn newcomers(radios: [Radio], allowed: [List<Channel>]) -> List<Size> {
 
   var found = List<Size>()
   for at, radio in radios {
-    if not allowed[at].any(channel => radio.current == channel.setting()) { found.push(at) }
+    if not allowed[at].any(channel => radio.is_on(channel)) { found.push(at) }
   }
 
   found

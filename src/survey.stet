@@ -72,6 +72,14 @@ pub fn in_band(band: Str) -> Text {
 
 pub fn Channel.setting(self) -> Setting { Setting { channel: @number, width: @width } }
 
+// Whether the channel has the radio's setting today. This doesn't look at their bands.
+internal fn Radio.is_on(self, channel: Channel) -> Bool { @current == channel.setting() }
+
+// The channel that a radio is on today, unless it's new or its band doesn't list its setting.
+internal fn Survey.listed_channel(self, radio: Radio) -> Channel? {
+  @channels.first_where(channel => channel.band == radio.band and radio.is_on(channel))
+}
+
 // Reads a survey file. Unknown fields are refused, since a misspelled "pinned" would free a radio.
 pub fn Survey.from_json(text: [u8]) -> Survey fails json.Error {
   json.decode_strict<Survey>(text) catch e {
