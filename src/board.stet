@@ -34,10 +34,16 @@ data State { pick: Size, choice: Choice, interference: i128 = 0, points: Int = 0
 fn State.is_retuned(self) -> Bool { @choice.cost > 0 }
 
 // The part of a board that no move changes.
-type Layout { client_attowatts: F64, nodes: List<Node>, problem: ProofOnly<Problem> }
+type Layout {
+  client_attowatts: F64,
+  nodes: List<Node>,
+  current_picks: List<Size?>,  // Which of each radio's choices is today's setting, if any is.
+  problem: ProofOnly<Problem>,
+}
   claim identical(@client_attowatts, in_attowatts(@problem.client_dbm))
-  claim @nodes.size == @problem.radios.size == @problem.choices.size
+  claim @nodes.size == @current_picks.size == @problem.radios.size == @problem.choices.size
   claim every at, node in @nodes { is_node(@problem, at, node) }
+  claim every at, pick in @current_picks { is_current_pick(@problem, at, pick) }
 
 pub type Board {
   layout: Layout,
@@ -68,10 +74,10 @@ pub fn Board.new(radios: [Radio], choices: [List<Channel>], client_dbm: Dbm) -> 
   layout = Layout(radios, choices, client_dbm)
   var states = List<State>()
   spec var plan = List<Channel>()
-  for at, radio in radios {
+  for at in 0..radios.size {
     invariant states.size == plan.size == at
 
-    pick = choices[at].find_where(channel => radio.is_on(channel)) else 0
+    pick = layout.current_picks[at] else 0
     states.push(State { pick, choice: layout.nodes[at].choices[pick] })
     spec plan = plan + [choices[at][pick]]
   }
@@ -110,8 +116,15 @@ fn Layout.new(radios: [Radio], choices: [List<Channel>], client_dbm: Dbm) -> Lay
   var nodes =
     List.filled_by(radios.size, at => Node { choices: choices_for(radios[at], choices[at]) })
   link(edit nodes, radios)
+  current_picks: List<Size?> =
+    List.filled_by(radios.size, at => choices[at].find_where(channel => radios[at].is_on(channel)))
   spec problem = Problem { radios, choices, client_dbm }
-  Layout { client_attowatts: attowatts(client_dbm), nodes, problem: proof_only(problem) }
+  Layout {
+    client_attowatts: attowatts(client_dbm),
+    nodes,
+    current_picks,
+    problem: proof_only(problem),
+  }
 }
 
 fn choices_for(radio: Radio, channels: [Channel]) -> List<Choice> {
@@ -230,9 +243,22 @@ pub fn Board.radio_count(self) -> Size { @layout.nodes.size }
 pub fn Board.choice_count(self, radio: Size) -> Size { @layout.nodes[radio].choices.size }
 pub fn Board.pick(self, radio: Size) -> Size { @states[radio].pick }
 
-// Whether the radio is on its current setting, and has another choice.
-pub fn Board.could_be_retuned(self, radio: Size) -> Bool {
-  not @states[radio].is_retuned() and @layout.nodes[radio].choices.any(choice => choice.cost > 0)
+// A newcomer is a radio that's new or forced: today's setting isn't among its choices. Every plan
+// changes it, so trying another of its choices takes no more of a limit.
+pub fn Board.is_newcomer(self, radio: Size) -> Bool { @layout.current_picks[radio] is none }
+
+pub fn Board.newcomers(self) -> List<Size> {
+  claim every at in result { at < @plan.size }
+  claim every at, radio in @problem().radios {
+    result.has(at) == not @problem().choices[at].any(channel => is_current(radio, channel))
+  }
+
+  var found = List<Size>()
+  for radio in 0..@radio_count() {
+    if @is_newcomer(radio) { found.push(radio) }
+  }
+
+  found
 }
 
 // Roughly how long it takes to weigh a move of this radio, counted in links visited. A listener

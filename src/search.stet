@@ -23,8 +23,8 @@ const radios_to_anneal = 100
 
 pub data Found { picks: List<Size>, is_best: Bool }
 
-// A radio that needs a setting starts on an arbitrary one, which nobody should move to avoid. So
-// those radios are fitted in first, around the others.
+// A newcomer starts on an arbitrary choice, which nobody should move to avoid. So the newcomers are
+// fitted in first, around the others.
 pub fn starting_board(radios: [Radio], allowed: [List<Channel>], client_dbm: Dbm) -> Board {
   proved require allowed.size == radios.size and has_distinct_names(radios)
   proved require every radio in radios { not radio.hears.has(radio.name) }
@@ -38,23 +38,8 @@ pub fn starting_board(radios: [Radio], allowed: [List<Channel>], client_dbm: Dbm
   }
 
   var board = Board(radios, allowed, client_dbm)
-  climb(edit board, newcomers(radios, allowed))
+  climb(edit board, board.newcomers())
   board
-}
-
-// The radios that have no current setting among their allowed channels.
-fn newcomers(radios: [Radio], allowed: [List<Channel>]) -> List<Size> {
-  claim every at in result { at < radios.size }
-  claim every at, radio in radios {
-    result.has(at) == not allowed[at].any(channel => is_current(radio, channel))
-  }
-
-  var found = List<Size>()
-  for at, radio in radios {
-    if not allowed[at].any(channel => radio.is_on(channel)) { found.push(at) }
-  }
-
-  found
 }
 
 pub fn find(take board: Board, effort: u32, seed: Int, limit: Size? = none) -> Found {
@@ -89,7 +74,7 @@ pub fn find(take board: Board, effort: u32, seed: Int, limit: Size? = none) -> F
 // limit, and does at least as well as each one that fits it.
 pub data Floors { forced: List<Size>, unlimited: List<Size> }
 
-// The board has to start with its new and forced radios fitted in, and no other retuned.
+// The board has to start with its newcomers fitted in, and no other retuned.
 pub fn Floors.new(take board: Board, effort: u32, seed: Int) -> Floors {
   spec problem = (old board).problem()
   claim problem.fits(result.forced, Size((old board).retunings))
@@ -98,8 +83,8 @@ pub fn Floors.new(take board: Board, effort: u32, seed: Int) -> Floors {
 
   first = Floors { forced: board.picks(), unlimited: improve(board, effort, seed) }
 
-  // A lone new or forced radio has been given its best choice already.
-  if movable_radios(board).count(radio => not board.could_be_retuned(radio)) < 2 { return first }
+  // A lone newcomer has been given its best choice already.
+  if movable_newcomers(board).size < 2 { return first }
 
   tightest = Size(board.retunings)
   move_all(edit board, improve_within(board, tightest, first, effort, seed))
@@ -381,4 +366,8 @@ fn movable_radios(board: Board) -> List<Size> {
   }
 
   movable
+}
+
+fn movable_newcomers(board: Board) -> List<Size> {
+  movable_radios(board).filter(radio => board.is_newcomer(radio))
 }

@@ -35,9 +35,9 @@ fn anneal_within(edit board: Board, budget: Budget, effort: u32, work_per_round:
   claim identical(board.problem(), (old board).problem())
 
   movable = movable_radios(board)
-  needy = movable.filter(radio => not budget.is_optional[radio])
+  newcomers = movable_newcomers(board)
   has_spare = board.retunings < budget.limit
-  if needy.is_empty() and not has_spare { return }
+  if newcomers.is_empty() and not has_spare { return }
 
   var walk = Walk { rng: random.new(seed), work: List.filled(board.radio_count(), 0) }
   for round in 0..effort {
@@ -51,20 +51,20 @@ fn anneal_within(edit board: Board, budget: Budget, effort: u32, work_per_round:
 
     walk.work_left += work_per_round
     while walk.work_left > 0 {
-      radio = walk.next_radio(if has_spare { movable } else { needy }, needy)
+      radio = walk.next_radio(if has_spare { movable } else { newcomers }, newcomers)
       walk.step(edit board, budget, radio, temperature)
     }
   }
 }
 
 // Half of the steps go to the radios that are changing anyway, however few of the building they
-// are. `needy` has those that are new or forced.
-fn Walk.next_radio(edit self, all: [Size], needy: [Size]) -> Size {
-  changing = needy.size + @chosen.size
+// are.
+fn Walk.next_radio(edit self, all: [Size], newcomers: [Size]) -> Size {
+  changing = newcomers.size + @chosen.size
   if changing == 0 or @rng.chance(0.5) { return all[@rng.below(all.size)] }
 
   at = @rng.below(changing)
-  if at < needy.size { needy[at] } else { @chosen.key_at(at - needy.size) }
+  if at < newcomers.size { newcomers[at] } else { @chosen.key_at(at - newcomers.size) }
 }
 
 fn Walk.step(edit self, edit board: Board, budget: Budget, radio: Size, temperature: F64) {

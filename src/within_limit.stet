@@ -5,23 +5,17 @@ part of search
 // What may be spent, and on which radios.
 data Budget {
   limit: Size,
-  start: List<Size>,        // The picks that retune only the forced radios.
-  is_optional: List<Bool>,  // Whether it's our choice to retune each radio or not.
-}
-
-fn Budget.new(board: Board, limit: Size, take start: List<Size>) -> Budget {
-  is_optional = List.filled_by(board.radio_count(), radio => board.could_be_retuned(radio))
-  Budget { limit, start, is_optional }
+  start: List<Size>,  // The picks that retune only the forced radios.
 }
 
 // Whether the radio has been retuned by choice.
 fn Budget.is_spent_on(self, board: Board, radio: Size) -> Bool {
-  @is_optional[radio] and board.pick(radio) != @start[radio]
+  not board.is_newcomer(radio) and board.pick(radio) != @start[radio]
 }
 
 // Whether moving the radio would take one more retuning.
 fn Budget.is_needed_by(self, board: Board, radio: Size) -> Bool {
-  @is_optional[radio] and board.pick(radio) == @start[radio]
+  not board.is_newcomer(radio) and board.pick(radio) == @start[radio]
 }
 
 data Best { picks: List<Size>, score: Int }
@@ -62,7 +56,7 @@ fn improve_within(
   claim if problem.fits(floors.forced, limit) { problem.matches(result, floors.forced) }
   claim if (old board).retunings < limit { beats_any_move(problem, (old board).plan, result) }
 
-  budget = Budget(board, limit, floors.forced)
+  budget = Budget { limit, start: floors.forced }
   has_spare = board.retunings < limit
   movable = movable_radios(board)
   var best = Best { picks: board.picks(), score: board.score }

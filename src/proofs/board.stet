@@ -65,6 +65,14 @@ spec fn is_node(problem: Problem, at: Int, node: Node) -> Bool {
     and not can_hear(problem.radios, at, at)
 }
 
+spec fn is_current_pick(problem: Problem, at: Int, pick: Size?) -> Bool {
+  0 <= at < problem.radios.size == problem.choices.size and match pick {
+    some(found) => found < problem.choices[at].size
+      and is_current(problem.radios[at], problem.choices[at][found])
+    none => not problem.choices[at].any(channel => is_current(problem.radios[at], channel))
+  }
+}
+
 // The state has the plan's channel for this radio.
 spec fn is_placed(problem: Problem, plan: [Channel], at: Int, state: State) -> Bool {
   problem.has_radio(plan, at)
