@@ -243,6 +243,26 @@ pub fn Board.radio_count(self) -> Size { @layout.nodes.size }
 pub fn Board.choice_count(self, radio: Size) -> Size { @layout.nodes[radio].choices.size }
 pub fn Board.pick(self, radio: Size) -> Size { @states[radio].pick }
 
+// Every radio that has more than one choice is listed, in order.
+pub spec fn are_movable(problem: Problem, movable: [Size]) -> Bool {
+  (every radio in movable { radio < problem.choices.size })
+    and (every later in 0..movable.size {
+      every at in 0..later { movable[at] < movable[later] }
+    })
+    and (every radio, choices in problem.choices { choices.size <= 1 or movable.has(radio) })
+}
+
+pub fn Board.movable_radios(self) -> List<Size> {
+  claim are_movable(@problem(), result)
+
+  var movable = List<Size>()
+  for radio in 0..@radio_count() {
+    if @choice_count(radio) > 1 { movable.push(radio) }
+  }
+
+  movable
+}
+
 // A newcomer is a radio that's new or forced: today's setting isn't among its choices. Every plan
 // changes it, so trying another of its choices takes no more of a limit.
 pub fn Board.is_newcomer(self, radio: Size) -> Bool { @layout.current_picks[radio] is none }
@@ -259,6 +279,10 @@ pub fn Board.newcomers(self) -> List<Size> {
   }
 
   found
+}
+
+pub fn Board.movable_newcomers(self) -> List<Size> {
+  @movable_radios().filter(radio => @is_newcomer(radio))
 }
 
 // Roughly how long it takes to weigh a move of this radio, counted in links visited. A listener

@@ -2,7 +2,8 @@
 // nothing here can break a rule, and `find` never returns a worse plan than it started from.
 import graph
 import random
-import ./board { Board, points_per_unit }
+import ./best { Best }
+import ./board { Board, are_movable, points_per_unit }
 import ./choices { is_current }
 import ./scoring { Problem }
 import ./survey { Channel, Dbm, Radio, has_distinct_names }
@@ -84,18 +85,18 @@ pub fn Floors.new(take board: Board, effort: u32, seed: Int) -> Floors {
   first = Floors { forced: board.picks(), unlimited: improve(board, effort, seed) }
 
   // A lone newcomer has been given its best choice already.
-  if movable_newcomers(board).size < 2 { return first }
+  if board.movable_newcomers().size < 2 { return first }
 
   tightest = Size(board.retunings)
   move_all(edit board, improve_within(board, tightest, first, effort, seed))
-  var forced = Best { picks: board.picks(), score: board.score }, unlimited = copy forced
+  var forced = Best(board, tightest), unlimited = Best(board, none)
 
   // Annealing's changes are only kept where they beat the forced plan.
   move_all(edit board, first.unlimited)
   undo_useless_changes(edit board, forced.picks)
-  climb(edit board, movable_radios(board))
-  unlimited.keep_if_better(board, none)
-  forced.keep_if_better(board, tightest)
+  climb(edit board, board.movable_radios())
+  unlimited.keep_if_better(board)
+  forced.keep_if_better(board)
   Floors { forced: forced.picks, unlimited: unlimited.picks }
 }
 
@@ -103,20 +104,20 @@ pub fn Floors.new(take board: Board, effort: u32, seed: Int) -> Floors {
 fn improve(take board: Board, effort: u32, seed: Int) -> List<Size> {
   claim (old board).problem().reaches(result, (old board).score)
 
-  movable = movable_radios(board)
+  movable = board.movable_radios()
   climb(edit board, movable)
-  var best = board.picks(), best_score = board.score, rng = random.new(seed)
+  var best = Best(board, none), rng = random.new(seed)
   for _ in 0..radios_to_anneal.ceil_div(movable.size) {
-    invariant board.problem().scores(best, best_score) and best_score >= (old board).score
+    invariant identical(best.problem, board.problem()) and best.score >= (old board).score
 
     anneal(edit board, movable, effort, edit rng)
     climb(edit board, movable)
-    undo_useless_changes(edit board, best)
+    undo_useless_changes(edit board, best.picks)
     climb(edit board, movable)
-    if board.score > best_score { (best, best_score) = (board.picks(), board.score) }
+    best.keep_if_better(board)
   }
 
-  best
+  best.picks
 }
 
 // Tries `effort` random moves for each radio. It accepts a loss less and less often as it cools,
@@ -187,7 +188,7 @@ fn try_all(take board: Board, limit: Size? = none) -> List<Size> {
   claim (old board).problem().reaches(result, (old board).score)
   claim (old board).problem().fits(result, limit) and (old board).problem().is_best(result, limit)
 
-  movable = movable_radios(board)
+  movable = board.movable_radios()
   start = board.picks()
   spec problem = board.problem()
   prove every rival: List<Size> {
@@ -196,38 +197,23 @@ fn try_all(take board: Board, limit: Size? = none) -> List<Size> {
     all_are_ahead_at_first(problem, start, rival)
   }
 
-  var best = copy start, best_score = board.score
+  var best = Best(board, limit)
   while advance(edit board, movable, start) {
-    invariant board.problem().scores(best, best_score) and best_score >= (old board).score
+    invariant identical(best.problem, board.problem()) and best.score >= (old board).score
 
     // Every plan within the limit has been matched or beaten, or is still to come.
     invariant every rival: List<Size> {
       if problem.fits(rival, limit) {
-        problem.score(problem.plan_of(rival)) <= best_score
+        problem.score(problem.plan_of(rival)) <= best.score
           or is_ahead(problem, start, rival, board.picked())
       }
     }
 
     prove problem.plan_of(board.picked()) == board.plan
-    if board.score <= best_score or (limit is some(most) and board.retunings > most) { continue }
-    best_score = board.score
-    save_picks(edit best, board, movable)
+    best.keep_if_better(board)
   }
 
-  best
-}
-
-// Only a movable radio's pick can differ, so this is quick however large the building is.
-fn save_picks(edit picks: [Size], board: Board, movable: [Size]) {
-  proved require board.problem().has_picks(picks) and are_movable(board.problem(), movable)
-  claim board.problem().scores(picks, board.score) and picks == board.picked()
-
-  for done, radio in movable {
-    invariant board.problem().has_picks(picks)
-    invariant every earlier in 0..done { picks[movable[earlier]] == board.pick(movable[earlier]) }
-
-    picks[radio] = board.pick(radio)
-  }
+  best.picks
 }
 
 // Moves to the next plan. Returns false once every radio has come back to where it started.
@@ -347,27 +333,4 @@ fn best_move(board: Board, radio: Size) -> Move {
   }
 
   Move { radio, pick: best, gain: best_gain }
-}
-
-spec fn are_movable(problem: Problem, movable: [Size]) -> Bool {
-  (every radio in movable { radio < problem.choices.size })
-    and (every later in 0..movable.size {
-      every at in 0..later { movable[at] < movable[later] }
-    })
-    and (every radio, choices in problem.choices { choices.size <= 1 or movable.has(radio) })
-}
-
-fn movable_radios(board: Board) -> List<Size> {
-  claim are_movable(board.problem(), result)
-
-  var movable = List<Size>()
-  for radio in 0..board.radio_count() {
-    if board.choice_count(radio) > 1 { movable.push(radio) }
-  }
-
-  movable
-}
-
-fn movable_newcomers(board: Board) -> List<Size> {
-  movable_radios(board).filter(radio => board.is_newcomer(radio))
 }

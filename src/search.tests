@@ -89,7 +89,7 @@ test "annealing never does worse than climbing alone" (seed: Int) {
   var rng = random.new(seed)
   survey = model.open_survey(edit rng, 60, 6)
   var climbed = open_board(survey)
-  climb(edit climbed, movable_radios(climbed))
+  climb(edit climbed, climbed.movable_radios())
   expect score(survey, improve(open_board(survey), 1, seed))
     >= score(survey, climbed.picks()) - model.tolerance(survey)
 }

@@ -34,8 +34,8 @@ fn work_for_round(board: Board, movable: [Size], has_spare: Bool) -> Int {
 fn anneal_within(edit board: Board, budget: Budget, effort: u32, work_per_round: Int, seed: Int) {
   claim identical(board.problem(), (old board).problem())
 
-  movable = movable_radios(board)
-  newcomers = movable_newcomers(board)
+  movable = board.movable_radios()
+  newcomers = board.movable_newcomers()
   has_spare = board.retunings < budget.limit
   if newcomers.is_empty() and not has_spare { return }
 

@@ -18,21 +18,6 @@ fn Budget.is_needed_by(self, board: Board, radio: Size) -> Bool {
   not board.is_newcomer(radio) and board.pick(radio) == @start[radio]
 }
 
-data Best { picks: List<Size>, score: Int }
-
-spec fn Best.is_sound(self, problem: Problem, limit: Size?) -> Bool {
-  problem.scores(@picks, @score) and problem.fits(@picks, limit)
-}
-
-fn Best.keep_if_better(edit self, board: Board, limit: Size?) {
-  proved require @is_sound(board.problem(), limit)
-  claim @is_sound(board.problem(), limit) and @score >= old @score
-  claim if board.problem().is_within(board.plan, limit) { @score >= board.score }
-
-  if limit is some(most) and board.retunings > most { return }
-  if board.score > @score { (@picks, @score) = (board.picks(), board.score) }
-}
-
 // No change to just one radio of the plan scores higher than these picks.
 pub spec fn beats_any_move(problem: Problem, plan: [Channel], picks: [Size]) -> Bool {
   plan.size == problem.choices.size and every radio, channels in problem.choices {
@@ -58,43 +43,43 @@ fn improve_within(
 
   budget = Budget { limit, start: floors.forced }
   has_spare = board.retunings < limit
-  movable = movable_radios(board)
-  var best = Best { picks: board.picks(), score: board.score }
+  movable = board.movable_radios()
+  var best = Best(board, limit)
   moves = make_best_move(edit board, movable)
-  best.keep_if_better(board, limit)
+  best.keep_if_better(board)
 
   // Building up from today's settings suits changes that each pay alone.
   spend_on(edit board, budget, moves)
-  best.keep_if_better(board, limit)
+  best.keep_if_better(board)
 
   move_all(edit board, floors.forced)
-  best.keep_if_better(board, limit)
+  best.keep_if_better(board)
   spec floor = best.score
   move_all(edit board, floors.unlimited)
-  best.keep_if_better(board, limit)
+  best.keep_if_better(board)
   work_per_round = work_for_round(board, movable, has_spare)
 
   // Cutting the unlimited plan down keeps changes that only pay when they're made together.
   cut_to_limit(edit board, budget)
   settle(edit board, budget, movable)
-  best.keep_if_better(board, limit)
+  best.keep_if_better(board)
 
   var rng = random.new(seed)
   runs = if effort == 0 { 0 } else { radios_to_anneal.ceil_div(movable.size) }
   for _ in 0..runs {
-    invariant best.is_sound(problem, limit) and best.score >= floor
+    invariant identical(best.problem, problem) and best.limit == limit and best.score >= floor
 
     move_all(edit board, budget.start)
     anneal_within(edit board, budget, effort, work_per_round, rng.below(Int.max_value()))
     settle(edit board, budget, movable)
     undo_useless_changes(edit board, budget.start)
-    best.keep_if_better(board, limit)
+    best.keep_if_better(board)
   }
 
   // Only the winner is climbed all the way, which keeps a hasty search quick.
   move_all(edit board, best.picks)
   climb_within(edit board, budget, movable)
-  best.keep_if_better(board, limit)
+  best.keep_if_better(board)
   best.picks
 }
 
