@@ -241,6 +241,8 @@ fn Link.received(self, source: Range, listener: Range) -> Int {
 
 pub fn Board.radio_count(self) -> Size { @layout.nodes.size }
 pub fn Board.choice_count(self, radio: Size) -> Size { @layout.nodes[radio].choices.size }
+pub fn Board.source_count(self, radio: Size) -> Size { @layout.nodes[radio].sources.size }
+pub fn Board.listener_count(self, radio: Size) -> Size { @layout.nodes[radio].listeners.size }
 pub fn Board.pick(self, radio: Size) -> Size { @states[radio].pick }
 
 // Every radio that has more than one choice is listed, in order.
@@ -285,24 +287,12 @@ pub fn Board.movable_newcomers(self) -> List<Size> {
   @movable_radios().filter(radio => @is_newcomer(radio))
 }
 
-// Roughly how long it takes to weigh a move of this radio, counted in links visited. A listener
-// that overlaps it takes several times as long, since its speed has to be worked out again.
-pub fn Board.work_to_move(self, radio: Size) -> Int {
-  node = @layout.nodes[radio]
+// How many of the radios that hear this one overlap its channel.
+pub fn Board.overlapped_listener_count(self, radio: Size) -> Int {
   range = @states[radio].choice.range
-  felt = node.listeners.count(link => @states[link.radio].choice.range.overlap_khz(range) > 0)
-  @least_work_to_move(radio) + 8 * felt
-}
-
-// The same, if no listener overlaps it.
-pub fn Board.least_work_to_move(self, radio: Size) -> Int {
-  node = @layout.nodes[radio]
-  node.sources.size + node.listeners.size + 8
-}
-
-// What `work_to_move` leaves out: the listeners that the radio lands on, in an average move.
-pub fn Board.work_to_land(self, radio: Size) -> Int {
-  8 * @layout.nodes[radio].listeners.size / @choice_count(radio)
+  @layout.nodes[radio].listeners.count(
+    link => @states[link.radio].choice.range.overlap_khz(range) > 0
+  )
 }
 
 // The radio that this one hears best, of those that are on this pick and have as many choices. In

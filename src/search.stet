@@ -7,6 +7,7 @@ import ./board { Board, are_movable, points_per_unit }
 import ./choices { is_current }
 import ./scoring { Problem }
 import ./survey { Channel, Dbm, Radio, has_distinct_names }
+import ./work { WorkBudget }
 
 part within_limit, walk, proofs/search
 

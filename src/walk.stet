@@ -11,27 +11,13 @@ const first_walk_temperature = 1.0 * points_per_unit
 
 type Walk {
   rng: random.Rng,
-  work: List<Int>,  // What it takes to move each radio, as of the start of this round.
-  work_left: Int = 0,
+  work: WorkBudget,
   chosen: Set<Size> = Set(),       // The radios that have been retuned by choice.
   trail: List<(Size, Size)> = [],  // Each radio that this step has moved, and the pick that it had.
 }
 
-// How much a walk may do in each round, given a board with the plan that annealing made. Work is
-// only a rough measure of time, so the walk gets somewhat less than annealing had.
-fn work_for_round(board: Board, movable: [Size], has_spare: Bool) -> Int {
-  // A limit may make a run three times as slow.
-  work = movable.sum(radio => board.work_to_move(radio)) * 3 / 4
-  if has_spare { return work }
-
-  // Every run makes the walk that has no retunings to spare, and may only be twice as slow for it.
-  // Radios may overlap far more in the plan than they did as it was annealed.
-  min(work, movable.sum(radio => board.least_work_to_move(radio)))
-}
-
-// A round is an amount of work and not a number of steps, since a step can move any radio, and some
-// take far longer than others. The board has to be at the budget's start.
-fn anneal_within(edit board: Board, budget: Budget, effort: u32, work_per_round: Int, seed: Int) {
+// The board has to be at the budget's start.
+fn anneal_within(edit board: Board, budget: Budget, effort: u32, take work: WorkBudget, seed: Int) {
   claim identical(board.problem(), (old board).problem())
 
   movable = board.movable_radios()
@@ -39,18 +25,11 @@ fn anneal_within(edit board: Board, budget: Budget, effort: u32, work_per_round:
   has_spare = board.retunings < budget.limit
   if newcomers.is_empty() and not has_spare { return }
 
-  var walk = Walk { rng: random.new(seed), work: List.filled(board.radio_count(), 0) }
+  var walk = Walk { rng: random.new(seed), work }
   for round in 0..effort {
     temperature = cooled(first_walk_temperature, round, effort)
-    for radio in movable { walk.work[radio] = board.work_to_move(radio) }
-
-    // This walk has less time to spare as well (see `work_for_round`), so it counts all its work.
-    if not has_spare {
-      for radio in movable { walk.work[radio] += board.work_to_land(radio) }
-    }
-
-    walk.work_left += work_per_round
-    while walk.work_left > 0 {
+    walk.work.start_round(board, movable)
+    while not walk.work.is_round_over() {
       radio = walk.next_radio(if has_spare { movable } else { newcomers }, newcomers)
       walk.step(edit board, budget, radio, temperature)
     }
@@ -80,7 +59,7 @@ fn Walk.step(edit self, edit board: Board, budget: Budget, radio: Size, temperat
     (last, pick) = (neighbor, vacated)
   }
 
-  @work_left -= @work[last]
+  @work.charge(last)
   if F64(board.score + board.gain(last, pick)) >= floor {
     @move(edit board, budget, last, pick)
     while board.retunings > budget.limit {
@@ -100,7 +79,7 @@ fn Walk.move(edit self, edit board: Board, budget: Budget, radio: Size, pick: Si
   claim identical(board.problem(), (old board).problem())
 
   @trail.push((radio, board.pick(radio)))
-  @work_left -= @work[radio]
+  @work.charge(radio)
   board.move(radio, pick)
   if budget.is_spent_on(board, radio) { @chosen.add(radio) } else { @chosen.swap_remove(radio) }
 }

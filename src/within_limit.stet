@@ -57,7 +57,11 @@ fn improve_within(
   spec floor = best.score
   move_all(edit board, floors.unlimited)
   best.keep_if_better(board)
-  work_per_round = work_for_round(board, movable, has_spare)
+  work = if has_spare {
+    WorkBudget.for_limited_plan(board, movable)
+  } else {
+    WorkBudget.for_forced_plan(board, movable)
+  }
 
   // Cutting the unlimited plan down keeps changes that only pay when they're made together.
   cut_to_limit(edit board, budget)
@@ -70,7 +74,7 @@ fn improve_within(
     invariant identical(best.problem, problem) and best.limit == limit and best.score >= floor
 
     move_all(edit board, budget.start)
-    anneal_within(edit board, budget, effort, work_per_round, rng.below(Int.max_value()))
+    anneal_within(edit board, budget, effort, work, rng.below(Int.max_value()))
     settle(edit board, budget, movable)
     undo_useless_changes(edit board, budget.start)
     best.keep_if_better(board)
