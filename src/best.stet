@@ -13,6 +13,11 @@ pub type Best {
   claim @problem.scores(@picks, @score) and @problem.fits(@picks, @limit)
   claim are_movable(@problem, @movable)
 
+// It's still for the same problem and limit, and scores at least as well.
+pub spec fn Best.is_no_worse_than(self, earlier: Best) -> Bool {
+  identical(@problem, earlier.problem) and @limit == earlier.limit and @score >= earlier.score
+}
+
 // Starts with the plan that's on the board.
 pub fn Best.new(board: Board, limit: Size?) -> Best {
   proved require board.problem().is_within(board.plan, limit)
@@ -31,7 +36,7 @@ pub fn Best.new(board: Board, limit: Size?) -> Best {
 // Takes the board's plan if it's within the limit and scores higher. So the earlier wins a tie.
 pub fn Best.keep_if_better(edit self, board: Board) {
   proved require identical(@problem, board.problem())
-  claim identical(@problem, old @problem) and @limit == old @limit and @score >= old @score
+  claim @is_no_worse_than(old self)
   claim if @problem.is_within(board.plan, @limit) { @score >= board.score }
 
   if board.score <= @score or (@limit is some(most) and board.retunings > most) { return }

@@ -1,5 +1,17 @@
 // Looks for the plan with the highest score. It only picks among each radio's allowed choices, so
 // nothing here can break a rule, and `find` never returns a worse plan than it started from.
+//
+// A run begins with the *starting plan*, which is today's with the newcomers fitted in. If there
+// are few enough plans, it tries them all. Otherwise it makes these, in this order:
+//
+// 1. The *annealed plan* takes no notice of any limit.
+// 2. The *forced plan* only changes the newcomers. It wins if the limit has no retunings to spare.
+// 3. The *unlimited plan* is the forced one, with those of annealing's changes that improve on it.
+//    It wins if there's no limit.
+// 4. The *limited plan* is only made under any other limit, and then it wins.
+//
+// The first three don't depend on the limit. That's why allowing more retunings than the forced
+// ones never scores worse, and why a limit that the unlimited plan fits costs nothing.
 import graph
 import random
 import ./best { Best }
@@ -66,7 +78,7 @@ pub fn find(take board: Board, effort: u32, seed: Int, limit: Size? = none) -> F
   picks = match limit {
     none => Floors(board, effort, seed).unlimited
     some(most) if most == board.retunings => Floors(board, effort, seed).forced
-    some(most) => improve_within(board, most, Floors(board, effort, seed), effort, seed)
+    some(most) => limited_plan(board, most, Floors(board, effort, seed), effort, seed)
   }
 
   Found { picks, is_best: false }
@@ -83,26 +95,30 @@ pub fn Floors.new(take board: Board, effort: u32, seed: Int) -> Floors {
   claim problem.reaches(result.forced, (old board).score)
   claim problem.matches(result.unlimited, result.forced)
 
-  first = Floors { forced: board.picks(), unlimited: improve(board, effort, seed) }
+  annealed = annealed_plan(board, effort, seed)
 
-  // A lone newcomer has been given its best choice already.
-  if board.movable_newcomers().size < 2 { return first }
+  // A lone newcomer has been given its best choice already, so the starting plan is the forced one.
+  if board.movable_newcomers().size < 2 {
+    return Floors { forced: board.picks(), unlimited: annealed }
+  }
 
   tightest = Size(board.retunings)
-  move_all(edit board, improve_within(board, tightest, first, effort, seed))
+  move_all(edit board, forced_plan(board, annealed, effort, seed))
   var forced = Best(board, tightest), unlimited = Best(board, none)
 
   // Annealing's changes are only kept where they beat the forced plan.
-  move_all(edit board, first.unlimited)
+  move_all(edit board, annealed)
   undo_useless_changes(edit board, forced.picks)
   climb(edit board, board.movable_radios())
   unlimited.keep_if_better(board)
+
+  // Those changes may all be to newcomers, and then they make a better forced plan too.
   forced.keep_if_better(board)
   Floors { forced: forced.picks, unlimited: unlimited.picks }
 }
 
 // Annealing can end somewhere worse than it began, so each run has to beat the best so far.
-fn improve(take board: Board, effort: u32, seed: Int) -> List<Size> {
+fn annealed_plan(take board: Board, effort: u32, seed: Int) -> List<Size> {
   claim (old board).problem().reaches(result, (old board).score)
 
   movable = board.movable_radios()
@@ -119,6 +135,75 @@ fn improve(take board: Board, effort: u32, seed: Int) -> List<Size> {
   }
 
   best.picks
+}
+
+// Looks for the best settings for the newcomers alone. The board has to hold the starting plan.
+fn forced_plan(take board: Board, annealed: [Size], effort: u32, seed: Int) -> List<Size> {
+  spec problem = (old board).problem()
+  claim problem.reaches(result, (old board).score)
+  claim problem.fits(result, Size((old board).retunings))
+
+  budget = Budget { limit: Size(board.retunings), start: board.picks() }
+  var best = Best(board, budget.limit)
+
+  move_all(edit board, annealed)
+  best.keep_if_better(board)
+  work = WorkBudget.for_forced_plan(board)
+
+  cut_to_limit(edit board, budget)
+  best.keep_if_better(board)
+
+  take_walks(edit board, edit best, budget, board.movable_newcomers(), work, effort, seed)
+  climb_winner(edit board, edit best, budget)
+  best.picks
+}
+
+// Spends a limit that has retunings to spare. The board has to hold the starting plan.
+fn limited_plan(
+  take board: Board,
+  limit: Size,
+  floors: Floors,
+  effort: u32,
+  seed: Int,
+) -> List<Size> {
+  spec problem = (old board).problem()
+  proved require board.retunings < limit
+  claim problem.reaches(result, (old board).score) and problem.fits(result, limit)
+  claim if problem.fits(floors.forced, limit) { problem.matches(result, floors.forced) }
+  claim beats_any_move(problem, (old board).plan, result)
+
+  budget = Budget { limit, start: floors.forced }
+  var best = Best(board, limit)
+
+  // Building up from today's settings suits changes that each pay alone.
+  moves = make_best_move(edit board, board.movable_radios())
+  best.keep_if_better(board)
+  spend_on(edit board, budget, moves)
+  best.keep_if_better(board)
+
+  move_all(edit board, floors.forced)
+  best.keep_if_better(board)
+
+  move_all(edit board, floors.unlimited)
+  best.keep_if_better(board)
+  work = WorkBudget.for_limited_plan(board)
+
+  // Cutting the unlimited plan down keeps changes that only pay when they're made together.
+  cut_to_limit(edit board, budget)
+  best.keep_if_better(board)
+
+  take_walks(edit board, edit best, budget, board.movable_radios(), work, effort, seed)
+  climb_winner(edit board, edit best, budget)
+  best.picks
+}
+
+// No change to just one radio of the plan scores higher than these picks.
+pub spec fn beats_any_move(problem: Problem, plan: [Channel], picks: [Size]) -> Bool {
+  plan.size == problem.choices.size and every radio, channels in problem.choices {
+    every channel in channels {
+      problem.reaches(picks, problem.score(plan.with_item_at(radio, channel)))
+    }
+  }
 }
 
 // Tries `effort` random moves for each radio. It accepts a loss less and less often as it cools,

@@ -11,7 +11,7 @@ test "annealing comes within 1% of each radio's speed in the best plan" {
   var rng = random.new(each(0..10))
   survey = model.open_survey(edit rng, 6, 6)
   best = score(survey, try_all(open_board(survey)))
-  expect score(survey, improve(open_board(survey), 2000, 0)) > best - 6.0 * 0.01
+  expect score(survey, annealed_plan(open_board(survey), 2000, 0)) > best - 6.0 * 0.01
 }
 
 test "within a limit, it comes as close to the best plan that keeps it" {
@@ -20,8 +20,7 @@ test "within a limit, it comes as close to the best plan that keeps it" {
   limit = Size(each(2, 4))
   best = score(survey, try_all(open_board(survey), limit))
   floors = Floors(open_board(survey), 200, 0)
-  expect score(survey, improve_within(open_board(survey), limit, floors, 200, 0))
-    > best - 6.0 * 0.01
+  expect score(survey, limited_plan(open_board(survey), limit, floors, 200, 0)) > best - 6.0 * 0.01
 }
 
 // Each radio hears the eight around it. Four channels are just enough to keep them all apart.
@@ -90,14 +89,14 @@ test "annealing never does worse than climbing alone" (seed: Int) {
   survey = model.open_survey(edit rng, 60, 6)
   var climbed = open_board(survey)
   climb(edit climbed, climbed.movable_radios())
-  expect score(survey, improve(open_board(survey), 1, seed))
+  expect score(survey, annealed_plan(open_board(survey), 1, seed))
     >= score(survey, climbed.picks()) - model.tolerance(survey)
 }
 
 test "however hasty the search, moving one more radio wouldn't help" (seed: Int) {
   var rng = random.new(seed)
   survey = model.open_survey(edit rng, 12, 6)
-  picks = improve(open_board(survey), u32(rng.below(3)), seed)
+  picks = annealed_plan(open_board(survey), u32(rng.below(3)), seed)
   limit = score(survey, picks) + model.tolerance(survey)
   for at in 0..12 {
     for pick in 0..6 {

@@ -16,22 +16,46 @@ type Walk {
   trail: List<(Size, Size)> = [],  // Each radio that this step has moved, and the pick that it had.
 }
 
-// The board has to be at the budget's start.
-fn anneal_within(edit board: Board, budget: Budget, effort: u32, take work: WorkBudget, seed: Int) {
-  claim identical(board.problem(), (old board).problem())
+// Walks from the budget's start, as many times as plain annealing runs, and offers each result. A
+// step begins at one of `radios`, which can't be empty. Every walk gets its own copy of `work`.
+fn take_walks(
+  edit board: Board,
+  edit best: Best,
+  budget: Budget,
+  radios: [Size],
+  work: WorkBudget,
+  effort: u32,
+  seed: Int,
+) {
+  proved require identical(best.problem, board.problem())
+  claim identical(board.problem(), (old board).problem()) and best.is_no_worse_than(old best)
+
+  if effort == 0 { return }
 
   movable = board.movable_radios()
-  newcomers = board.movable_newcomers()
-  has_spare = board.retunings < budget.limit
-  if newcomers.is_empty() and not has_spare { return }
+  var rng = random.new(seed)
+  for _ in 0..radios_to_anneal.ceil_div(movable.size) {
+    invariant best.is_no_worse_than(old best)
 
-  var walk = Walk { rng: random.new(seed), work }
+    move_all(edit board, budget.start)
+    var walk = Walk { rng: random.new(rng.below(Int.max_value())), work }
+    walk.anneal(edit board, budget, radios, effort)
+    settle(edit board, budget, movable)
+    undo_useless_changes(edit board, budget.start)
+    best.keep_if_better(board)
+  }
+}
+
+fn Walk.anneal(edit self, edit board: Board, budget: Budget, radios: [Size], effort: u32) {
+  claim identical(board.problem(), (old board).problem())
+
+  newcomers = board.movable_newcomers()
   for round in 0..effort {
     temperature = cooled(first_walk_temperature, round, effort)
-    walk.work.start_round(board, movable)
-    while not walk.work.is_round_over() {
-      radio = walk.next_radio(if has_spare { movable } else { newcomers }, newcomers)
-      walk.step(edit board, budget, radio, temperature)
+    @work.start_round(board)
+    while not @work.is_round_over() {
+      radio = @next_radio(radios, newcomers)
+      @step(edit board, budget, radio, temperature)
     }
   }
 }

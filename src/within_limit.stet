@@ -1,8 +1,8 @@
-// Looks for the best plan within a limit on retunings, when there are too many to try them all.
-// It proposes plans in several ways, and `keep_if_better` alone decides which one is returned.
+// The ways of improving a plan within a limit on retunings, which `forced_plan` and `limited_plan`
+// are made of.
 part of search
 
-// What may be spent, and on which radios.
+// How many retunings may be made, and the plan that they start from.
 data Budget {
   limit: Size,
   start: List<Size>,  // The picks that retune only the forced radios.
@@ -16,75 +16,6 @@ fn Budget.is_spent_on(self, board: Board, radio: Size) -> Bool {
 // Whether moving the radio would take one more retuning.
 fn Budget.is_needed_by(self, board: Board, radio: Size) -> Bool {
   not board.is_newcomer(radio) and board.pick(radio) == @start[radio]
-}
-
-// No change to just one radio of the plan scores higher than these picks.
-pub spec fn beats_any_move(problem: Problem, plan: [Channel], picks: [Size]) -> Bool {
-  plan.size == problem.choices.size and every radio, channels in problem.choices {
-    every channel in channels {
-      problem.reaches(picks, problem.score(plan.with_item_at(radio, channel)))
-    }
-  }
-}
-
-// The board has to start with only the forced radios retuned.
-fn improve_within(
-  take board: Board,
-  limit: Size,
-  floors: Floors,
-  effort: u32,
-  seed: Int,
-) -> List<Size> {
-  spec problem = (old board).problem()
-  proved require board.retunings <= limit
-  claim problem.reaches(result, (old board).score) and problem.fits(result, limit)
-  claim if problem.fits(floors.forced, limit) { problem.matches(result, floors.forced) }
-  claim if (old board).retunings < limit { beats_any_move(problem, (old board).plan, result) }
-
-  budget = Budget { limit, start: floors.forced }
-  has_spare = board.retunings < limit
-  movable = board.movable_radios()
-  var best = Best(board, limit)
-  moves = make_best_move(edit board, movable)
-  best.keep_if_better(board)
-
-  // Building up from today's settings suits changes that each pay alone.
-  spend_on(edit board, budget, moves)
-  best.keep_if_better(board)
-
-  move_all(edit board, floors.forced)
-  best.keep_if_better(board)
-  spec floor = best.score
-  move_all(edit board, floors.unlimited)
-  best.keep_if_better(board)
-  work = if has_spare {
-    WorkBudget.for_limited_plan(board, movable)
-  } else {
-    WorkBudget.for_forced_plan(board, movable)
-  }
-
-  // Cutting the unlimited plan down keeps changes that only pay when they're made together.
-  cut_to_limit(edit board, budget)
-  settle(edit board, budget, movable)
-  best.keep_if_better(board)
-
-  var rng = random.new(seed)
-  runs = if effort == 0 { 0 } else { radios_to_anneal.ceil_div(movable.size) }
-  for _ in 0..runs {
-    invariant identical(best.problem, problem) and best.limit == limit and best.score >= floor
-
-    move_all(edit board, budget.start)
-    anneal_within(edit board, budget, effort, work, rng.below(Int.max_value()))
-    settle(edit board, budget, movable)
-    undo_useless_changes(edit board, budget.start)
-    best.keep_if_better(board)
-  }
-
-  // Only the winner is climbed all the way, which keeps a hasty search quick.
-  move_all(edit board, best.picks)
-  climb_within(edit board, budget, movable)
-  best.keep_if_better(board)
-  best.picks
 }
 
 // Makes the one move that raises the score most, if any does. Returns the moves that it chose
@@ -135,7 +66,7 @@ fn move_all(edit board: Board, picks: [Size]) {
 fn gains_more(a: Move, b: Move) -> Bool { a.gain > b.gain }
 
 // Puts back the radios whose retuning buys least. Each one changes what the others buy, so only
-// half of the excess is put back before they're weighed again.
+// half of the excess is put back before they're weighed again. Then the rest are settled.
 fn cut_to_limit(edit board: Board, budget: Budget) {
   claim identical(board.problem(), (old board).problem())
 
@@ -152,12 +83,25 @@ fn cut_to_limit(edit board: Board, budget: Budget) {
       board.move(move.radio, move.pick)
     }
   }
+
+  settle(edit board, budget, board.movable_radios())
+}
+
+// Only the best plan so far is climbed all the way, which keeps a hasty search quick.
+fn climb_winner(edit board: Board, edit best: Best, budget: Budget) {
+  proved require identical(best.problem, board.problem())
+  claim best.is_no_worse_than(old best)
+
+  move_all(edit board, best.picks)
+  climb_within(edit board, budget)
+  best.keep_if_better(board)
 }
 
 // Climbs until no single move within the limit helps, and every group of changes pays its way.
-fn climb_within(edit board: Board, budget: Budget, movable: [Size]) {
+fn climb_within(edit board: Board, budget: Budget) {
   claim identical(board.problem(), (old board).problem())
 
+  movable = board.movable_radios()
   loop {
     (score, retunings) = (board.score, board.retunings)
     settle(edit board, budget, movable)

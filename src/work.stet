@@ -18,30 +18,43 @@ const percent_of_annealing = 75
 pub type WorkBudget {
   per_round: Int,
   counts_landings: Bool,  // Whether a move also pays for the listeners that the radio lands on.
-  prices: List<Int>,      // What it takes to move each radio, as of the start of this round.
-  left: Int = 0,          // What one round overspends comes out of the next.
+  movable: List<Size>,
+  prices: List<Int>,  // What it takes to move each radio, as of the start of this round.
+  left: Int = 0,      // What one round overspends comes out of the next.
 }
 
 // A limit may make a run three times as slow, which leaves this walk about as long as annealing
 // took. The board has to hold the unlimited plan.
-pub fn WorkBudget.for_limited_plan(board: Board, movable: [Size]) -> WorkBudget {
+pub fn WorkBudget.for_limited_plan(board: Board) -> WorkBudget {
+  movable = board.movable_radios()
   per_round = share_of_annealing(board, movable)
-  WorkBudget { per_round, counts_landings: false, prices: List.filled(board.radio_count(), 0) }
+  WorkBudget {
+    per_round,
+    counts_landings: false,
+    movable,
+    prices: List.filled(board.radio_count(), 0),
+  }
 }
 
 // Even a run with no limit looks for the forced plan, and may only be twice as slow for it. So this
 // budget is stricter in two ways. It counts landings, and it gives no more than annealing would
 // have had with no overlaps, since its plan may have far more of them than it had along the way.
 // The board has to hold the annealed plan.
-pub fn WorkBudget.for_forced_plan(board: Board, movable: [Size]) -> WorkBudget {
+pub fn WorkBudget.for_forced_plan(board: Board) -> WorkBudget {
+  movable = board.movable_radios()
   without_overlaps = movable.sum(radio => work_to_visit(board, radio))
   per_round = min(share_of_annealing(board, movable), without_overlaps)
-  WorkBudget { per_round, counts_landings: true, prices: List.filled(board.radio_count(), 0) }
+  WorkBudget {
+    per_round,
+    counts_landings: true,
+    movable,
+    prices: List.filled(board.radio_count(), 0),
+  }
 }
 
-pub fn WorkBudget.start_round(edit self, board: Board, movable: [Size]) {
+pub fn WorkBudget.start_round(edit self, board: Board) {
   @left += @per_round
-  for radio in movable {
+  for radio in @movable {
     @prices[radio] = work_to_move(board, radio)
     if @counts_landings { @prices[radio] += work_to_land(board, radio) }
   }
