@@ -38,6 +38,7 @@ pub fn Best.keep_if_better(edit self, board: Board) {
   proved require identical(@problem, board.problem())
   claim @is_no_worse_than(old self)
   claim if @problem.is_within(board.plan, @limit) { @score >= board.score }
+  claim @score == old @score or @score == board.score
 
   if board.score <= @score or (@limit is some(most) and board.retunings > most) { return }
   @score = board.score

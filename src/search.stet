@@ -114,6 +114,9 @@ pub fn Floors.new(take board: Board, effort: u32, seed: Int) -> Floors {
 
   // Those changes may all be to newcomers, and then they make a better forced plan too.
   forced.keep_if_better(board)
+
+  // The forced plan is either as it was, or the same as the one that was just offered to both.
+  prove unlimited.score >= forced.score
   Floors { forced: forced.picks, unlimited: unlimited.picks }
 }
 
