@@ -1,6 +1,6 @@
 // The hard rules: which channels each radio may be given, and why one may be given none.
 // A `cap` is the widest channel that the planner may choose, or none if any width will do.
-import ./spectrum { Mhz, Range }
+import ./spectrum { Range }
 import ./survey { Channel, Radio, Setting, Survey, Width, in_band }
 
 pub table Role  | label: Str {

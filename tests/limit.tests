@@ -1,7 +1,7 @@
 // The limit on retunings, as a caller of the library sees it.
 import channel_planner { Channel, Conflicts, Dbm, Radio, Survey, Tuning, plan }
 import random
-import ../src/helpers { changes, channels_of, conflicts, planned, within }
+import ../src/helpers { changes, channels_of, conflicts, within }
 import ../src/model
 import ../src/samples {
   crossed, narrow_survey, pairs, pinned, radio, radio_on, range, survey_with_ban,
