@@ -39,7 +39,5 @@
   raises its own score, or if one of its radios needs a new setting.
 - A limited plan is called the best within the limit just where every plan would be tried without
   one. A larger survey's is "the best plan found", even under a limit of 0.
-- A limit may make a run up to three times as slow, and two or more new or forced radios may make it
-  up to twice as slow.
 - A comparison looks up today's setting in the radio's own band. A radio that hears one on an
   unlisted setting has an unknown `before`, however faint that one is, and whatever its band.

@@ -1,25 +1,81 @@
 # Channel planner
 
-A library and a small command that choose a channel and width for each of a building's wireless
-radios, from measured interference. They keep out of forbidden frequencies, and leave pinned radios
-alone. [NOTES.md](NOTES.md) has the rules, and how we read the spec where it's open.
+This is a library and a small command for network installers. Given a survey of how strongly a
+building's wireless radios hear each other, it chooses a channel and width for each one, and reports
+the interference that remains. It keeps out of forbidden frequencies, and leaves pinned radios
+alone. [NOTES.md](NOTES.md) has the rules that must always hold, and some finer points.
+
+## A first plan
+
+This survey has three channels, of which 52 is forbidden. The hall's radio is pinned, the lab's is
+on the forbidden channel, and the cafe's is new.
+
+    $ cat examples/small.json
+    {
+      "channels": [
+        {"channel": 36, "width": 20, "range": {"low": 5170, "high": 5190}},
+        {"channel": 40, "width": 20, "range": {"low": 5190, "high": 5210}},
+        {"channel": 52, "width": 20, "range": {"low": 5250, "high": 5270}}
+      ],
+      "forbidden": [{"low": 5250, "high": 5350}],
+      "radios": [
+        {"name": "hall", "current": {"channel": 36, "width": 20}, "pinned": true,
+         "hears": {"lab": -55, "cafe": -85}},
+        {"name": "lab", "current": {"channel": 52, "width": 20},
+         "hears": {"hall": -58, "cafe": -50}},
+        {"name": "cafe", "hears": {"lab": -52}}
+      ]
+    }
+
+Build the command from the top of this folder, and give it the survey.
+
+    $ stet build src/channel-plan/main.stet -o tmp/channel-plan
+    $ tmp/channel-plan examples/small.json
+    radio  channel   width  status   interference  mostly from
+    hall        36  20 MHz  kept        -85.0 dBm  cafe
+    lab         40  20 MHz  changed          none
+    cafe        36  20 MHz  changed          none
+
+    Changed 2 of 3 radios. No plan scores higher.
+
+The lab leaves the forbidden channel, and the cafe shares with the hall, which barely hears it. The
+cafe doesn't hear the hall at all, so it has no interference of its own. A new radio is always shown
+as changed.
+
+## Writing a survey
+
+A survey is JSON. Frequencies and widths are in MHz, and a frequency has up to three decimals.
+Unknown and repeated fields are refused. [examples/office.json](examples/office.json) is a larger
+one, with several widths and a partial change, and the examples below use it.
+
+| Field | Meaning |
+|-|-|
+| `channels` | Each `channel` and `width` that may be used, with its `range` (`low` and `high`) and an optional `band`. |
+| `forbidden` | The ranges that no channel may touch, even at an edge. Write `[]` if there are none. |
+| `radios` | Each radio's `name`, and optionally its `band`, `current` setting, `pinned` and `hears`. |
+| `replan` | The names of the radios to change. Leave it out to change all that aren't pinned. |
+
+`hears` says how strongly *this* radio receives each other one, from -200 to 30 dBm. A radio that
+it leaves out isn't heard, whatever that radio hears in return. If a reading is out of range, isn't
+a number or is repeated, the message names the radio that's heard. A `band` is any label, and a
+radio only gets channels with the same label, or with none if it has none.
+
+A forbidden range whose `high` is below 100 is a mistake, if any channel's `low` is 1,000 or more,
+since a ban that's typed in GHz would ban nothing. Any other mistake is reported ahead of it. No
+other slip of units is caught.
+
+A *conflict* is a radio that has to stay where it is, but whose setting touches a forbidden range,
+isn't among its band's channels or is missing. It's also a radio to replan whose band has no listed
+channel, no clear one, or none that fits the cap. The planner lists them all, and offers no plan.
 
 ## The command
 
-    $ stet build src/channel-plan/main.stet -o tmp/channel-plan
-    $ tmp/channel-plan examples/office.json
-    radio  channel   width  status   interference  mostly from
-    lobby       36  20 MHz  kept        -96.0 dBm  attic
-    lab         46  40 MHz  changed          none
-    cafe        40  20 MHz  changed     -86.0 dBm  attic
-    attic       42  80 MHz  kept        -88.0 dBm  lab
+With no file, the command reads standard input. `--json` prints the whole plan, with every
+interferer, or the conflicts. `--client-dbm`, `--effort` and `--seed` tune the search, as "How it
+chooses" explains.
 
-    Changed 2 of 4 radios. No plan scores higher.
-
-With no file, it reads standard input. `--json` prints the whole plan, with every interferer, or
-the conflicts. `--client-dbm`, `--effort` and `--seed` tune the search. It exits with 0 for a plan,
-1 for conflicts, 2 for a bad survey or option, and 3 if its output couldn't be written. Like other
-commands, it ends quietly with 141 if a pipe's reader has gone.
+It exits with 0 for a plan, 1 for conflicts, 2 for a bad survey or option, and 3 if its output
+couldn't be written. Like other commands, it ends quietly with 141 if a pipe's reader has gone.
 
 ### Capping the width
 
@@ -83,31 +139,6 @@ and a figure that can't be known is `"unknown"`.
 | `retuned`, `forced`, `set_up` | How many radios are retuned, how many of those are forced, and how many are new. |
 | `mean_speed_ratio`, `known_speeds` | The average, and how many radios it's over. |
 
-## A survey
-
-A survey is JSON, like [examples/office.json](examples/office.json). Frequencies and widths are in
-MHz, and a frequency has up to three decimals. Unknown and repeated fields are refused.
-
-| Field | Meaning |
-|-|-|
-| `channels` | Each `channel` and `width` that may be used, with its `range` (`low` and `high`) and an optional `band`. |
-| `forbidden` | The ranges that no channel may touch, even at an edge. Write `[]` if there are none. |
-| `radios` | Each radio's `name`, and optionally its `band`, `current` setting, `pinned` and `hears`. |
-| `replan` | The names of the radios to change. Leave it out to change all that aren't pinned. |
-
-`hears` says how strongly *this* radio receives each other one, from -200 to 30 dBm. A radio that
-it leaves out isn't heard, whatever that radio hears in return. If a reading is out of range, isn't
-a number or is repeated, the message names the radio that's heard. A `band` is any label, and a
-radio only gets channels with the same label, or with none if it has none.
-
-A forbidden range whose `high` is below 100 is a mistake, if any channel's `low` is 1,000 or more,
-since a ban that's typed in GHz would ban nothing. Any other mistake is reported ahead of it. No
-other slip of units is caught.
-
-A *conflict* is a radio that has to stay where it is, but whose setting touches a forbidden range,
-isn't among its band's channels or is missing. It's also a radio to replan whose band has no listed
-channel, no clear one, or none that fits the cap. The planner lists them all, and offers no plan.
-
 ## The library
 
 Add this folder to your project with `stet add DIR wifi/channel_planner`, and write
@@ -156,20 +187,26 @@ with noise of -95 dBm in each 20 MHz, and maximizes the sum of the speeds' logar
 each radio that it retunes. So it won't starve one radio for a small gain elsewhere. The client
 signal is -60 dBm by default. Raise it to favor width, or lower it to favor quiet.
 
-If there are at most 200,000 possible plans, it tries them all. Otherwise it fits in the radios that
-need a new setting, and then uses simulated annealing, which may miss the best plan. Changes in
-parts of the building that don't affect each other are kept or undone separately. With about 90
-readings for each radio, replanning 1,000 radios took 12 seconds, and 10,000 took two and a half
-minutes and 340 MB.
+If there are at most 200,000 possible plans, the planner tries them all. Otherwise it makes a random
+search, which may miss the best plan. A higher `--effort` searches for longer, and another `--seed`
+may find another plan. The same survey and options always give the same plan. A limit adds to the
+search, so even one that's never reached may get a better plan than none.
 
-If two or more radios are new or forced, a larger change also searches among those alone, which
-gives the plan for `--max-retunes forced`. Other changes are only kept where they beat that plan.
-The second search takes up to about four fifths as long as the first.
+## Time and memory
 
-Under a limit, a change of at most 200,000 plans gets the best within it. A larger one gets the best
-of several: the forced plan, making the most useful retunings one by one, the plan made without a
-limit (cut down if it doesn't fit), and annealing within the limit. That typically takes up to twice
-as long. It's a longer search, so even a limit that's never reached may get a better plan than none.
+These figures are for replanning a whole building that's made as test/building.py makes it,
+with 90 to 100 readings for each radio, at the default effort.
+
+| Run | 1,000 radios | 10,000 radios |
+|-|-|-|
+| No radio is new or forced | 12 s, 21 MB | 204 s, 210 MB |
+| About a third are forced | 17 s, 21 MB | 218 s, 210 MB |
+| None is forced, and the limit is a fifth of the radios | 23 s, 27 MB | 254 s, 260 MB |
+
+Two or more new or forced radios may make a run up to twice as slow, and a limit may make it up to
+three times as slow. Those bounds were only measured, and aren't proved or tested. A limit has taken
+about 3.3 times as long on a contrived survey, with two channels and two hubs that 1,000 radios
+hear.
 
 ## What's proved, and what's tested
 
@@ -177,7 +214,8 @@ A radio's *allowed* channels are those of its band that touch no forbidden range
 replanned, they also have to fit the cap. If it's pinned or outside the change, only its current
 setting can be allowed, and the cap doesn't apply.
 
-Proved of `plan`, for every survey, tuning, limit and cap on which it finishes without a panic:
+These are proved of `plan`, for every survey, tuning, limit and cap on which it finishes without a
+panic:
 - Each radio gets one of the supplied channels of its band, and no part of it touches a forbidden
   range.
 - A radio that's pinned or outside the change keeps its channel and width. A radio is marked as
@@ -205,7 +243,7 @@ Proved of `plan`, for every survey, tuning, limit and cap on which it finishes w
 - If `is_best` is true, no plan that keeps the rules, the cap and the limit scores higher. The
   command then says that no plan scores higher. "This is the best plan found" makes no such promise.
 
-Proved of `compare`, when it returns a comparison:
+These are proved of `compare`, when it returns a comparison:
 - Its plan is the one that `plan` makes, and each radio's `status`, `was`, `now` and `after` are
   true of that plan.
 - A radio's `before` is the total of its own readings of the radios that overlap it today, and of
@@ -215,7 +253,7 @@ Proved of `compare`, when it returns a comparison:
 It's also proved that the command hands `--max-retunes`, `--max-width`, `--client-dbm`, `--effort`
 and `--seed` to the planner just as it parsed them.
 
-Where the proofs stop:
+The proofs have these limits:
 - They take each channel's range as it's supplied, and nothing checks it against the width. If a
   range is entered too narrow, the real channel may touch a forbidden frequency.
 - The score in them is the one in [src/scoring.stet](src/scoring.stet). It's the formula above, with
@@ -225,14 +263,13 @@ Where the proofs stop:
 - They begin at a `Survey` and end at a `Plan`, a `Comparison` or conflicts. Reading JSON and
   options, printing and the exit codes are only tested.
 
-Also only tested, mostly against a slow model:
-- That a change of at most 200,000 plans is tried in full, and how good annealing's plans are.
+The rest is only tested, mostly against a slow model. The tests check:
+- That a change of at most 200,000 plans is tried in full, and how good a larger one's plan is.
 - That a limited plan never scores worse than the one made without a limit, if that fits, and how
-  well a large change spends its limit. The time that a limit or a second search adds was only
-  measured by hand.
+  well a large change spends its limit.
 - That a cap that every listed channel fits gives the very same plan as no cap.
-- How good the forced plan is, when several radios are new or forced. That's what keeps them from
-  needlessly retuning their neighbors.
+- How well several new or forced radios are fitted in. That's what keeps them from needlessly
+  retuning their neighbors.
 - That a part of the building that's out of earshot of the rest isn't made worse for their sake.
 - That the effort and the seed affect the search, and that the same ones give the same plan.
 - That interferers are listed strongest first, and which mistake a bad survey is refused for.

@@ -9,6 +9,7 @@ import ../samples {
 }
 
 const office_bytes: [u8] = embed "../../examples/office.json"
+const small_bytes: [u8] = embed "../../examples/small.json"
 
 fn office() -> Text { office_bytes.utf8_lossy() }
 
@@ -100,6 +101,22 @@ const office_plan = """
   """
 
 // --- Plans ---
+
+test "the README's first survey gets the plan that it shows" with scenarios {
+  stdout = """
+    radio  channel   width  status   interference  mostly from
+    hall        36  20 MHz  kept        -85.0 dBm  cafe
+    lab         40  20 MHz  changed          none
+    cafe        36  20 MHz  changed          none
+
+    Changed 2 of 3 radios. No plan scores higher.
+
+    """
+
+  with_tool(() => {
+    expect run_command("", input: small_bytes.utf8_lossy()) == CommandResult { stdout }
+  })
+}
 
 test "a survey is planned from a file or from standard input" with scenarios {
   with_tool(() => {
