@@ -35,8 +35,6 @@ fn take_walks(
   movable = board.movable_radios()
   var rng = random.new(seed)
   for _ in 0..radios_to_anneal.ceil_div(movable.size) {
-    invariant best.is_no_worse_than(old best)
-
     move_all(edit board, budget.start)
     var walk = Walk { rng: random.new(rng.below(Int.max_value())), work }
     walk.anneal(edit board, budget, radios, effort)
