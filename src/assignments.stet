@@ -1,5 +1,5 @@
 // Reports each radio's chosen channel, with the interference that remains on it.
-import /channel_planner { Assignment }
+import ../channel_planner { Assignment }
 import ./choices { is_current }
 import ./interference
 import ./promises { adds_up, reports_what_it_hears }

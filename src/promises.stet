@@ -1,5 +1,5 @@
 // The terms that the promises in channel_planner.stet are written in. Only claims use these.
-import /channel_planner { Assignment, Plan, Tuning }
+import ../channel_planner { Assignment, Plan, Tuning }
 import ./choices { is_clear, is_current, may_use, usable_by }
 import ./interference { is_measured, is_total_of }
 import ./limit { allowance }

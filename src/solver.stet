@@ -1,6 +1,6 @@
 // Hands a survey to the search, and reads back its answer. The search speaks of boards and picks,
 // so the proof steps here put its claims into the terms of the promises that `plan` makes.
-import /channel_planner { Tuning, plan }
+import ../channel_planner { Tuning, plan }
 import ./choices
 import ./limit { allowance, forced_radios, is_forced }
 import ./promises { channels_in, is_lawful, is_today, is_today_but_for, keeps_limit, problem_of }
